@@ -1,0 +1,16 @@
+# Notes
+
+## Open questions
+SPEC.md leaves these open. Each says what the package does today.
+- **Which way do priority and age run?** A higher number wins, and among equal priorities the entry that was added first wins. Waiting doesn't change an entry's age.
+- **May an entry name no keys?** Yes. It clashes with nothing, so it's always active.
+- **Is a waiting entry told what blocks it, or does it ask?** It asks, and the answer is always current. A change's report leaves out entries that only got a different blocker, since listing those would mean visiting entries outside the chain.
+
+## Rules that must always hold
+1. No key ever has two active holders.
+2. An active entry holds all of its keys, and a waiting entry holds none.
+3. The active entries are exactly those that you'd get by taking all entries by priority, then age, and skipping each that clashes with one already taken.
+4. Every waiting entry is blocked by an active one that outranks it, and can find out which, and on what key.
+5. A change reports exactly the entries that it activated or displaced, once each.
+6. An entry stays in the map, with its keys and its value, until it's removed.
+7. A change follows only its own chain, however many other entries there are.
