@@ -1,0 +1,93 @@
+// Decides which entries hold which keys.
+//
+// A waiting entry stands in the line of just one key, which a stronger entry holds. Until that key
+// comes free the entry can't return, so nothing looks at it. When a key does come free, its line is
+// called one entry at a time, and only until somebody takes the key.
+//
+// A decision can only affect weaker entries. So a chain decides its entries strongest first, and
+// never has to undo a decision.
+
+import ./id { Id }
+import ./rank_queue { RankQueue }
+import ./waiting_lines { WaitingLines }
+
+pub type Arbiter<K: Key + Copy + Owned> {
+  wanted: Map<Id, List<K>>,
+  holders: Map<K, Id>,
+  waiting: WaitingLines<K>,
+}
+
+// What's left to do in one chain of displacements and returns.
+type Chain<K: Key + Copy + Owned> {
+  // Keys that may be free, and whose first in line hasn't been called yet.
+  loose_keys: List<K> = [],
+  // Entries that have been called, and are waiting to be decided.
+  called: RankQueue = RankQueue.new(),
+}
+
+pub fn Arbiter.new() -> Arbiter<K> {
+  Arbiter { wanted: Map(), holders: Map(), waiting: WaitingLines.new() }
+}
+
+pub fn Arbiter.holder(self, key: K) -> Id? { try @holders.get(key) }
+
+pub fn Arbiter.keys_of(self, id: Id) -> [K]? { (try @wanted.get(id))[..] }
+
+pub fn Arbiter.is_active(self, id: Id) -> Bool { @wanted.has(id) and not @waiting.has(id) }
+
+// Adds an entry under an id that isn't in use.
+pub fn Arbiter.add(edit self, id: Id, take keys: List<K>) {
+  var chain = Chain<K> {}
+  @wanted[id] = keys
+  @decide(id, edit chain)
+  @follow(edit chain)
+}
+
+// Decides each entry that the chain reaches, strongest first.
+fn Arbiter.follow(edit self, edit chain: Chain<K>) {
+  loop {
+    @call_lines(edit chain)
+    id = chain.called.first() else return
+    chain.called.remove(id)
+
+    // If this entry doesn't take the key that it was waiting for, the next in line has a turn.
+    chain.loose_keys.push(@waiting.leave(id) else panic("only a waiting entry is called"))
+    @decide(id, edit chain)
+  }
+}
+
+// Calls the first in line for each loose key that's still free.
+fn Arbiter.call_lines(self, edit chain: Chain<K>) {
+  for key in chain.loose_keys {
+    if not @holders.has(key) and @waiting.first(key) is some(id) { chain.called.add(id) }
+  }
+
+  chain.loose_keys.clear()
+}
+
+// Takes an entry that holds nothing and is in no line, and either gives it all of its keys or puts
+// it in a line.
+fn Arbiter.decide(edit self, id: Id, edit chain: Chain<K>) {
+  if @wanted[id].first_where(key => @is_kept_from(key, id)) is some(key) {
+    @waiting.join(id, key)
+    return
+  }
+
+  for key in @wanted[id] {
+    weaker = @holder(key) else continue
+    release(edit @holders, @wanted[weaker], edit chain.loose_keys)
+    @waiting.join(weaker, key)
+  }
+
+  for key in @wanted[id] { @holders[key] = id }
+}
+
+// Whether a key is held by an entry that outranks the given one.
+fn Arbiter.is_kept_from(self, key: K, id: Id) -> Bool {
+  @holder(key) is some(holder) and holder < id
+}
+
+fn release<K: Key + Copy + Owned>(edit holders: Map<K, Id>, keys: [K], edit loose_keys: List<K>) {
+  for key in keys { holders.swap_remove(key) }
+  loose_keys.extend(keys)
+}
