@@ -6,11 +6,11 @@
 pub module
 
 import ./src/arbiter { Arbiter }
-import ./src/id as ids
+import ./src/id as entry_id
 
 // Names an entry of the map that returned it, and is never reused by that map. Ids sort strongest
 // first, and `id.priority()` is the entry's priority.
-pub type Id = ids.Id
+pub type Id = entry_id.Id
 
 pub type MultiKeyMap<K: Key + Copy + Owned, V: Owned> {
   arbiter: Arbiter<K>,
@@ -25,12 +25,25 @@ pub fn MultiKeyMap.new() -> MultiKeyMap<K, V> {
 // Adds an entry that needs all of `keys`. A higher priority wins, and a tie goes to the older
 // entry. A key that's given twice counts once.
 pub fn MultiKeyMap.add(edit self, keys: [K], priority: Int, take value: V) -> Id {
-  id = ids.make_id(priority, @next_serial)
+  id = entry_id.make_id(priority, @next_serial)
   @next_serial += 1
   @values[id] = value
   @arbiter.add(id, Set.of(keys).into_list())
   id
 }
+
+// Removes an entry, active or waiting, and returns its value. Returns none if it isn't in the map.
+pub fn MultiKeyMap.remove(edit self, id: Id) -> V? {
+  value = try @values.swap_remove(id)
+  @arbiter.remove(id)
+  value
+}
+
+// Counts the entries, both active and waiting.
+pub fn MultiKeyMap.size(self) -> Size { @values.size }
+
+// Lists the entries, both active and waiting, strongest first.
+pub fn MultiKeyMap.ids(self) -> List<Id> { @values.keys().sorted() }
 
 // Returns the active entry that holds a key.
 pub fn MultiKeyMap.holder(self, key: K) -> Id? { @arbiter.holder(key) }

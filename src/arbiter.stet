@@ -43,6 +43,14 @@ pub fn Arbiter.add(edit self, id: Id, take keys: List<K>) {
   @follow(edit chain)
 }
 
+// Removes an entry that's present.
+pub fn Arbiter.remove(edit self, id: Id) {
+  var chain = Chain<K> {}
+  if @waiting.leave(id) is none { release(edit @holders, @wanted[id], edit chain.loose_keys) }
+  @wanted.swap_remove(id)
+  @follow(edit chain)
+}
+
 // Decides each entry that the chain reaches, strongest first.
 fn Arbiter.follow(edit self, edit chain: Chain<K>) {
   loop {

@@ -61,3 +61,47 @@ test "a value can be edited through a key or an id" {
   if edit map.value_of(talk) is some(title) { title += "!" }
   expect map.get("projector") == "talk on bees!"
 }
+
+test "a displaced entry returns only when all of its keys are free" {
+  var map = new_map()
+  talk = map.add(["room", "projector"], 1, "talk")
+  exam = map.add(["room"], 2, "exam")
+  film = map.add(["projector"], 2, "film")
+  expect map.remove(exam) == "exam"
+  expect not map.is_active(talk) and map.get("room") is none
+  expect map.remove(film) == "film"
+  expect map.get("room") == "talk" and map.get("projector") == "talk"
+}
+
+test "an entry keeps its age while it waits, and displaces a newer one to return" {
+  var map = new_map()
+  _ = map.add(["room", "projector"], 1, "older")
+  exam = map.add(["room"], 2, "exam")
+  newer = map.add(["projector"], 1, "newer")
+  expect map.is_active(newer)
+  _ = map.remove(exam)
+  expect map.get("projector") == "older" and not map.is_active(newer)
+}
+
+test "a free key passes over an entry that's blocked elsewhere" {
+  var map = new_map()
+  _ = map.add(["projector"], 4, "film")
+  exam = map.add(["room"], 3, "exam")
+  _ = map.add(["room", "projector"], 2, "talk")
+  _ = map.add(["room"], 1, "yoga")
+  _ = map.remove(exam)
+  expect map.get("room") == "yoga"
+}
+
+test "a removed entry is gone for good, even if it was waiting" {
+  var map = new_map()
+  exam = map.add(["room"], 2, "exam")
+  talk = map.add(["room"], 1, "talk")
+  expect map.remove(talk) == "talk"
+  _ = map.remove(exam)
+  expect map.get("room") is none and map.size() == 0
+
+  again = map.add(["room"], 1, "talk")
+  expect map.remove(talk) is none and map.value_of(talk) is none and map.keys_of(talk) is none
+  expect not map.is_active(talk) and map.ids() == [again]
+}
