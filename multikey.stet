@@ -5,12 +5,22 @@
 
 pub module
 
-import ./src/arbiter { Arbiter }
+import ./src/arbiter as arbitration { Arbiter }
 import ./src/id as entry_id
 
 // Names an entry of the map that returned it, and is never reused by that map. Ids sort strongest
 // first, and `id.priority()` is the entry's priority.
 pub type Id = entry_id.Id
+
+// The entries that a call `displaced`, and those that it `activated`. These are net changes, and
+// every id in them is still in the map.
+pub type Changes = arbitration.Changes
+
+// The new entry is in `changes.activated` if it got its keys.
+pub data Added { id: Id, changes: Changes }
+
+// The removed entry isn't in `changes`. `was_active` says whether it held its keys.
+pub data Removed<V: Owned> { value: V, was_active: Bool, changes: Changes }
 
 pub type MultiKeyMap<K: Key + Copy + Owned, V: Owned> {
   arbiter: Arbiter<K>,
@@ -24,19 +34,18 @@ pub fn MultiKeyMap.new() -> MultiKeyMap<K, V> {
 
 // Adds an entry that needs all of `keys`. A higher priority wins, and a tie goes to the older
 // entry. A key that's given twice counts once.
-pub fn MultiKeyMap.add(edit self, keys: [K], priority: Int, take value: V) -> Id {
+pub fn MultiKeyMap.add(edit self, keys: [K], priority: Int, take value: V) -> Added {
   id = entry_id.make_id(priority, @next_serial)
   @next_serial += 1
   @values[id] = value
-  @arbiter.add(id, Set.of(keys).into_list())
-  id
+  Added { id, changes: @arbiter.add(id, Set.of(keys).into_list()) }
 }
 
-// Removes an entry, active or waiting, and returns its value. Returns none if it isn't in the map.
-pub fn MultiKeyMap.remove(edit self, id: Id) -> V? {
+// Removes an entry, active or waiting. Returns none if it isn't in the map.
+pub fn MultiKeyMap.remove(edit self, id: Id) -> Removed<V>? {
   value = try @values.swap_remove(id)
-  @arbiter.remove(id)
-  value
+  was_active = @is_active(id)
+  Removed { value, was_active, changes: @arbiter.remove(id) }
 }
 
 // Counts the entries, both active and waiting.

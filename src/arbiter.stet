@@ -17,8 +17,18 @@ pub type Arbiter<K: Key + Copy + Owned> {
   waiting: WaitingLines<K>,
 }
 
-// What's left to do in one chain of displacements and returns.
+// The net effect of adding or removing an entry. No entry is listed twice, and each that's listed
+// is in the map.
+pub data Changes {
+  // Entries that were active and are now waiting.
+  displaced: List<Id> = [],
+  // Entries that are now active and weren't before, strongest first. A new entry can be one.
+  activated: List<Id> = [],
+}
+
+// One chain of displacements and returns: what it has done, and what's left to do.
 type Chain<K: Key + Copy + Owned> {
+  changes: Changes = Changes {},
   // Keys that may be free, and whose first in line hasn't been called yet.
   loose_keys: List<K> = [],
   // Entries that have been called, and are waiting to be decided.
@@ -36,26 +46,26 @@ pub fn Arbiter.keys_of(self, id: Id) -> [K]? { (try @wanted.get(id))[..] }
 pub fn Arbiter.is_active(self, id: Id) -> Bool { @wanted.has(id) and not @waiting.has(id) }
 
 // Adds an entry under an id that isn't in use.
-pub fn Arbiter.add(edit self, id: Id, take keys: List<K>) {
+pub fn Arbiter.add(edit self, id: Id, take keys: List<K>) -> Changes {
   var chain = Chain<K> {}
   @wanted[id] = keys
   @decide(id, edit chain)
-  @follow(edit chain)
+  @follow(chain)
 }
 
 // Removes an entry that's present.
-pub fn Arbiter.remove(edit self, id: Id) {
+pub fn Arbiter.remove(edit self, id: Id) -> Changes {
   var chain = Chain<K> {}
   if @waiting.leave(id) is none { release(edit @holders, @wanted[id], edit chain.loose_keys) }
   @wanted.swap_remove(id)
-  @follow(edit chain)
+  @follow(chain)
 }
 
 // Decides each entry that the chain reaches, strongest first.
-fn Arbiter.follow(edit self, edit chain: Chain<K>) {
+fn Arbiter.follow(edit self, take chain: Chain<K>) -> Changes {
   loop {
     @call_lines(edit chain)
-    id = chain.called.first() else return
+    id = chain.called.first() else return chain.changes
     chain.called.remove(id)
 
     // If this entry doesn't take the key that it was waiting for, the next in line has a turn.
@@ -85,9 +95,11 @@ fn Arbiter.decide(edit self, id: Id, edit chain: Chain<K>) {
     weaker = @holder(key) else continue
     release(edit @holders, @wanted[weaker], edit chain.loose_keys)
     @waiting.join(weaker, key)
+    chain.changes.displaced.push(weaker)
   }
 
   for key in @wanted[id] { @holders[key] = id }
+  chain.changes.activated.push(id)
 }
 
 // Whether a key is held by an entry that outranks the given one.

@@ -1,10 +1,10 @@
-import multikey { MultiKeyMap }
+import multikey { Changes, MultiKeyMap }
 
 fn new_map() -> MultiKeyMap<Text, Text> { MultiKeyMap.new() }
 
 test "any of an entry's keys finds it" {
   var map = new_map()
-  talk = map.add(["room", "projector"], 1, "talk")
+  talk = map.add(["room", "projector"], 1, "talk").id
   expect map.get("room") == "talk" and map.get("projector") == "talk"
   expect map.holder("room") == talk and map.is_active(talk)
   expect map.get("piano") is none and map.holder("piano") is none
@@ -13,7 +13,7 @@ test "any of an entry's keys finds it" {
 test "an entry that can't have one key holds none" {
   var map = new_map()
   _ = map.add(["room"], 2, "exam")
-  talk = map.add(["projector", "room"], 1, "talk")
+  talk = map.add(["projector", "room"], 1, "talk").id
   expect not map.is_active(talk) and map.get("projector") is none
   expect map.value_of(talk) == "talk" and map.keys_of(talk) == ["projector", "room"]
 }
@@ -28,13 +28,13 @@ test "a tie goes to the older entry" {
 test "the highest and lowest priorities compare like any others" {
   var map = new_map()
   _ = map.add(["room"], Int.min_value(), "lowest")
-  highest = map.add(["room"], Int.max_value(), "highest")
+  highest = map.add(["room"], Int.max_value(), "highest").id
   expect map.get("room") == "highest" and highest.priority() == Int.max_value()
 }
 
 test "a displaced entry's other keys go to those who were waiting for them" {
   var map = new_map()
-  talk = map.add(["room", "projector"], 2, "talk")
+  talk = map.add(["room", "projector"], 2, "talk").id
   _ = map.add(["projector"], 1, "film")
   _ = map.add(["room"], 3, "exam")
   expect not map.is_active(talk)
@@ -43,20 +43,20 @@ test "a displaced entry's other keys go to those who were waiting for them" {
 
 test "an entry with no keys is always active" {
   var map = new_map()
-  first = map.add([], 1, "first")
-  second = map.add([], 2, "second")
+  first = map.add([], 1, "first").id
+  second = map.add([], 2, "second").id
   expect map.is_active(first) and map.is_active(second)
 }
 
 test "a key that's given twice counts once" {
   var map = new_map()
-  talk = map.add(["room", "projector", "room"], 1, "talk")
+  talk = map.add(["room", "projector", "room"], 1, "talk").id
   expect map.is_active(talk) and map.keys_of(talk) == ["room", "projector"]
 }
 
 test "a value can be edited through a key or an id" {
   var map = new_map()
-  talk = map.add(["room", "projector"], 1, "talk")
+  talk = map.add(["room", "projector"], 1, "talk").id
   if edit map.get("room") is some(title) { title += " on bees" }
   if edit map.value_of(talk) is some(title) { title += "!" }
   expect map.get("projector") == "talk on bees!"
@@ -64,20 +64,20 @@ test "a value can be edited through a key or an id" {
 
 test "a displaced entry returns only when all of its keys are free" {
   var map = new_map()
-  talk = map.add(["room", "projector"], 1, "talk")
-  exam = map.add(["room"], 2, "exam")
-  film = map.add(["projector"], 2, "film")
-  expect map.remove(exam) == "exam"
+  talk = map.add(["room", "projector"], 1, "talk").id
+  exam = map.add(["room"], 2, "exam").id
+  film = map.add(["projector"], 2, "film").id
+  expect map.remove(exam)?.value == "exam"
   expect not map.is_active(talk) and map.get("room") is none
-  expect map.remove(film) == "film"
+  expect map.remove(film)?.value == "film"
   expect map.get("room") == "talk" and map.get("projector") == "talk"
 }
 
 test "an entry keeps its age while it waits, and displaces a newer one to return" {
   var map = new_map()
   _ = map.add(["room", "projector"], 1, "older")
-  exam = map.add(["room"], 2, "exam")
-  newer = map.add(["projector"], 1, "newer")
+  exam = map.add(["room"], 2, "exam").id
+  newer = map.add(["projector"], 1, "newer").id
   expect map.is_active(newer)
   _ = map.remove(exam)
   expect map.get("projector") == "older" and not map.is_active(newer)
@@ -86,7 +86,7 @@ test "an entry keeps its age while it waits, and displaces a newer one to return
 test "a free key passes over an entry that's blocked elsewhere" {
   var map = new_map()
   _ = map.add(["projector"], 4, "film")
-  exam = map.add(["room"], 3, "exam")
+  exam = map.add(["room"], 3, "exam").id
   _ = map.add(["room", "projector"], 2, "talk")
   _ = map.add(["room"], 1, "yoga")
   _ = map.remove(exam)
@@ -95,13 +95,45 @@ test "a free key passes over an entry that's blocked elsewhere" {
 
 test "a removed entry is gone for good, even if it was waiting" {
   var map = new_map()
-  exam = map.add(["room"], 2, "exam")
-  talk = map.add(["room"], 1, "talk")
-  expect map.remove(talk) == "talk"
+  exam = map.add(["room"], 2, "exam").id
+  talk = map.add(["room"], 1, "talk").id
+  expect map.remove(talk)?.value == "talk"
   _ = map.remove(exam)
   expect map.get("room") is none and map.size() == 0
 
-  again = map.add(["room"], 1, "talk")
+  again = map.add(["room"], 1, "talk").id
   expect map.remove(talk) is none and map.value_of(talk) is none and map.keys_of(talk) is none
   expect not map.is_active(talk) and map.ids() == [again]
+}
+
+test "a chain is reported from end to end, and so is its undoing" {
+  var map = new_map()
+  ab = map.add(["a", "b"], 4, "ab").id
+  bc = map.add(["b", "c"], 3, "bc").id
+  cd = map.add(["c", "d"], 2, "cd").id
+  d = map.add(["d"], 1, "d").id
+  added = map.add(["a"], 5, "a")
+  expect added.changes == Changes { displaced: [ab, cd], activated: [added.id, bc, d] }
+
+  removed = map.remove(added.id) else panic("it was just added")
+  expect removed.was_active
+  expect removed.changes == Changes { displaced: [bc, d], activated: [ab, cd] }
+}
+
+test "an entry that would only get a key for a moment isn't reported" {
+  var map = new_map()
+  both = map.add(["a", "b"], 3, "both").id
+  _ = map.add(["a", "c"], 1, "weak")
+  middle = map.add(["b", "c"], 2, "middle").id
+  expect map.remove(both)?.changes == Changes { activated: [middle] }
+}
+
+test "an entry that only ever waits changes nothing" {
+  var map = new_map()
+  _ = map.add(["room"], 2, "exam")
+  talk = map.add(["room"], 1, "talk")
+  expect talk.changes == Changes {}
+  expect map.remove(talk.id) is some(removed)
+    and not removed.was_active
+    and removed.changes == Changes {}
 }

@@ -1,6 +1,6 @@
 // Compares the map, after every change, with a model that works everything out from scratch.
 
-import multikey { Id, MultiKeyMap }
+import multikey { Added, Changes, Id, MultiKeyMap }
 import random
 
 // The model's entries are a list, oldest first. It uses an id only as a name, and never to rank.
@@ -32,17 +32,31 @@ type Pair {
 
 fn Pair.add(edit self, keys: [Int], priority: Int) {
   value = @issued.size
-  id = @map.add(keys, priority, value)
+  before = @active_ids()
+  Added { id, changes } = @map.add(keys, priority, value)
   expect not @issued.has(id) and id.priority() == priority
   @issued.push(id)
   @entries.push(Entry { id, keys, priority, value })
+  @expect_changes(changes, before)
   @expect_agreement()
 }
 
 fn Pair.remove(edit self, id: Id) {
-  expect @map.remove(id) == @entries.first_where(entry => entry.id == id)?.value
+  before = @active_ids()
+  removed = @map.remove(id)
+  expect removed?.value == @entries.first_where(entry => entry.id == id)?.value
+  expect (removed?.was_active else false) == before.has(id)
   @entries.retain(entry => entry.id != id)
+  @expect_changes(removed?.changes else Changes {}, before.filter(other => other != id))
   @expect_agreement()
+}
+
+fn Pair.active_ids(self) -> List<Id> { active_among(@entries).map(entry => entry.id) }
+
+fn Pair.expect_changes(self, changes: Changes, before: [Id]) {
+  after = @active_ids()
+  expect changes.activated == after.filter(id => not before.has(id))
+  expect changes.displaced.sorted() == before.filter(id => not after.has(id))
 }
 
 fn Pair.expect_agreement(self) {
