@@ -22,6 +22,9 @@ pub data Added { id: Id, changes: Changes }
 // The removed entry isn't in `changes`. `was_active` says whether it held its keys.
 pub data Removed<V: Owned> { value: V, was_active: Bool, changes: Changes }
 
+// A key that a waiting entry needs, and the stronger entry that holds it.
+pub data Blocker<K: Key + Copy + Owned> { key: K, holder: Id }
+
 pub type MultiKeyMap<K: Key + Copy + Owned, V: Owned> {
   arbiter: Arbiter<K>,
   values: Map<Id, V>,
@@ -68,3 +71,11 @@ pub fn MultiKeyMap.keys_of(self, id: Id) -> [K]? { @arbiter.keys_of(id) }
 
 // Whether an entry holds its keys. It doesn't if it's waiting, or isn't in the map.
 pub fn MultiKeyMap.is_active(self, id: Id) -> Bool { @arbiter.is_active(id) }
+
+// Says what keeps an entry waiting: each of its keys that a stronger entry holds, in the order that
+// the keys were given. A weaker holder isn't listed, since it would be displaced. The list is empty
+// only for an active entry, and the result is none if the entry isn't in the map.
+pub fn MultiKeyMap.blockers(self, id: Id) -> List<Blocker<K>>? {
+  keys = try @keys_of(id)
+  keys.filter_map(key => Blocker { key, holder: try @arbiter.stronger_holder(key, id) })
+}

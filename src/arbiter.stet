@@ -41,6 +41,12 @@ pub fn Arbiter.new() -> Arbiter<K> {
 
 pub fn Arbiter.holder(self, key: K) -> Id? { try @holders.get(key) }
 
+// Returns a key's holder if it outranks the given entry.
+pub fn Arbiter.stronger_holder(self, key: K, id: Id) -> Id? {
+  holder = try @holder(key)
+  if holder < id { holder } else { none }
+}
+
 pub fn Arbiter.keys_of(self, id: Id) -> [K]? { (try @wanted.get(id))[..] }
 
 pub fn Arbiter.is_active(self, id: Id) -> Bool { @wanted.has(id) and not @waiting.has(id) }
@@ -86,7 +92,7 @@ fn Arbiter.call_lines(self, edit chain: Chain<K>) {
 // Takes an entry that holds nothing and is in no line, and either gives it all of its keys or puts
 // it in a line.
 fn Arbiter.decide(edit self, id: Id, edit chain: Chain<K>) {
-  if @wanted[id].first_where(key => @is_kept_from(key, id)) is some(key) {
+  if @wanted[id].first_where(key => @stronger_holder(key, id) is not none) is some(key) {
     @waiting.join(id, key)
     return
   }
@@ -100,11 +106,6 @@ fn Arbiter.decide(edit self, id: Id, edit chain: Chain<K>) {
 
   for key in @wanted[id] { @holders[key] = id }
   chain.changes.activated.push(id)
-}
-
-// Whether a key is held by an entry that outranks the given one.
-fn Arbiter.is_kept_from(self, key: K, id: Id) -> Bool {
-  @holder(key) is some(holder) and holder < id
 }
 
 fn release<K: Key + Copy + Owned>(edit holders: Map<K, Id>, keys: [K], edit loose_keys: List<K>) {

@@ -1,4 +1,4 @@
-import multikey { Changes, MultiKeyMap }
+import multikey { Blocker, Changes, MultiKeyMap }
 
 fn new_map() -> MultiKeyMap<Text, Text> { MultiKeyMap.new() }
 
@@ -136,4 +136,20 @@ test "an entry that only ever waits changes nothing" {
   expect map.remove(talk.id) is some(removed)
     and not removed.was_active
     and removed.changes == Changes {}
+}
+
+test "a waiting entry learns of every stronger holder, and of no weaker one" {
+  var map = new_map()
+  exam = map.add(["room"], 3, "exam").id
+  film = map.add(["projector"], 3, "film").id
+  _ = map.add(["piano"], 1, "lesson")
+  show = map.add(["piano", "projector", "stage", "room"], 2, "show").id
+  by_film = Blocker<Text> { key: "projector", holder: film }
+  by_exam = Blocker<Text> { key: "room", holder: exam }
+  expect map.blockers(show) == [by_film, by_exam]
+
+  _ = map.remove(film)
+  expect map.blockers(show) == [by_exam]
+  _ = map.remove(exam)
+  expect map.blockers(show) == [] and map.blockers(exam) is none
 }

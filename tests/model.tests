@@ -1,6 +1,6 @@
 // Compares the map, after every change, with a model that works everything out from scratch.
 
-import multikey { Added, Changes, Id, MultiKeyMap }
+import multikey { Added, Blocker, Changes, Id, MultiKeyMap }
 import random
 
 // The model's entries are a list, oldest first. It uses an id only as a name, and never to rank.
@@ -20,6 +20,15 @@ fn active_among(entries: [Entry]) -> List<Entry> {
   }
 
   taken
+}
+
+// An entry's value is the number of entries that were added before it, so it gives the age too.
+fn blockers_among(active: [Entry], entry: Entry) -> List<Blocker<Int>> {
+  Set.of(entry.keys).filter_map(key => {
+    holder = try active.first_where(other => other.keys.has(key))
+    is_stronger = (holder.priority, -holder.value) > (entry.priority, -entry.value)
+    if is_stronger { Blocker { key, holder: holder.id } } else { none }
+  })
 }
 
 // A map and its model, which are given the same changes. Keys are below key_count.
@@ -66,6 +75,7 @@ fn Pair.expect_agreement(self) {
     expect @map.is_active(entry.id) == active.has(entry)
     expect @map.value_of(entry.id) == entry.value
     expect @map.keys_of(entry.id) == Set.of(entry.keys).keys()
+    expect @map.blockers(entry.id) == blockers_among(active, entry)
   }
 
   for key in 0..@key_count {
