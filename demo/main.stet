@@ -1,0 +1,51 @@
+// An editor whose plug-ins each need all of their shortcuts, or are of no use.
+
+import multikey { Changes, Id, MultiKeyMap }
+
+// The keys are shortcuts, and the values are the plug-ins' names.
+type Shortcuts = MultiKeyMap<Text, Text>
+
+fn main() {
+  var shortcuts = Shortcuts.new()
+  _ = install(edit shortcuts, "Search", ["ctrl+f", "ctrl+g"], 2)
+  _ = install(edit shortcuts, "Go to line", ["ctrl+g"], 1)
+  emacs = install(edit shortcuts, "Emacs keys", ["ctrl+b", "ctrl+f"], 3)
+  press(shortcuts, "ctrl+g")
+
+  uninstall(edit shortcuts, emacs)
+  press(shortcuts, "ctrl+g")
+  press(shortcuts, "ctrl+b")
+}
+
+fn install(edit shortcuts: Shortcuts, name: Str, keys: [Text], priority: Int) -> Id {
+  Console.print("Install {name}")
+  added = shortcuts.add(keys, priority, name)
+  if not shortcuts.is_active(added.id) { print_waiting(shortcuts, added.id) }
+  print_changes(shortcuts, added.changes)
+  added.id
+}
+
+fn uninstall(edit shortcuts: Shortcuts, id: Id) {
+  removed = shortcuts.remove(id) else return
+  Console.print("Uninstall {removed.value}")
+  print_changes(shortcuts, removed.changes)
+}
+
+fn press(shortcuts: Shortcuts, key: Str) {
+  Console.print("{key} runs {shortcuts.get(key) else "nothing"}")
+}
+
+fn print_changes(shortcuts: Shortcuts, changes: Changes) {
+  for id in changes.displaced { print_waiting(shortcuts, id) }
+  for id in changes.activated { Console.print("  {name_of(shortcuts, id)} is on") }
+}
+
+fn print_waiting(shortcuts: Shortcuts, id: Id) {
+  blockers = shortcuts.blockers(id) else panic("the map just returned this id")
+  reasons = blockers.map(blocker => "{name_of(shortcuts, blocker.holder)} has {blocker.key}")
+  Console.print("  {name_of(shortcuts, id)} is off, since {reasons.join(" and ")}")
+}
+
+fn name_of(shortcuts: Shortcuts, id: Id) -> Str {
+  shortcuts.value_of(id) else panic("the map just returned this id")
+}
