@@ -30,6 +30,9 @@ pub type MultiKeyMap<K: Key + Copy + Owned, V: Owned> {
   values: Map<Id, V>,
   next_serial: Size,
 }
+  claim @arbiter.is_settled()
+  claim every id: Id { @values.has(id) == (@arbiter.keys_of(id) is not none) }
+  claim every id, _ in @values { id.serial < @next_serial }
 
 pub fn MultiKeyMap.new() -> MultiKeyMap<K, V> {
   MultiKeyMap { arbiter: Arbiter.new(), values: Map(), next_serial: 0 }
@@ -46,8 +49,8 @@ pub fn MultiKeyMap.add(edit self, keys: [K], priority: Int, take value: V) -> Ad
 
 // Removes an entry, active or waiting. Returns none if it isn't in the map.
 pub fn MultiKeyMap.remove(edit self, id: Id) -> Removed<V>? {
-  value = try @values.swap_remove(id)
   was_active = @is_active(id)
+  value = try @values.swap_remove(id)
   Removed { value, was_active, changes: @arbiter.remove(id) }
 }
 

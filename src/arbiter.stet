@@ -7,6 +7,8 @@
 // A decision can only affect weaker entries. So a chain decides its entries strongest first, and
 // never has to undo a decision.
 
+part arbiter_invariants
+
 import ./id { Id }
 import ./rank_queue { RankQueue }
 import ./waiting_lines { WaitingLines }
@@ -33,9 +35,15 @@ type Chain<K: Key + Copy + Owned> {
   loose_keys: List<K> = [],
   // Entries that have been called, and are waiting to be decided.
   called: RankQueue = RankQueue.new(),
+  // How things stood when the chain began.
+  before: ProofOnly<Arbiter<K>>,
+  // The entry that the chain has got to. Those that outrank it won't change again.
+  latest: ProofOnly<Id>,
 }
 
 pub fn Arbiter.new() -> Arbiter<K> {
+  claim result.is_settled() and every id: Id { result.keys_of(id) is none }
+
   Arbiter { wanted: Map(), holders: Map(), waiting: WaitingLines.new() }
 }
 
@@ -53,15 +61,24 @@ pub fn Arbiter.is_active(self, id: Id) -> Bool { @wanted.has(id) and not @waitin
 
 // Adds an entry under an id that isn't in use.
 pub fn Arbiter.add(edit self, id: Id, take keys: List<K>) -> Changes {
-  var chain = Chain<K> {}
+  proved require @is_settled() and @keys_of(id) is none
+  claim @is_settled() and @differs_by(old self, result)
+  claim @keys_of(id) == old keys
+  claim every other: Id { other == id or @keys_of(other) == (old self).keys_of(other) }
+
+  var chain = Chain<K> { before: proof_only(self), latest: proof_only(id) }
   @wanted[id] = keys
   @decide(id, edit chain)
   @follow(chain)
 }
 
-// Removes an entry that's present.
 pub fn Arbiter.remove(edit self, id: Id) -> Changes {
-  var chain = Chain<K> {}
+  proved require @is_settled() and @keys_of(id) is not none
+  claim @is_settled() and @differs_by(old self, result)
+  claim @keys_of(id) is none
+  claim every other: Id { other == id or @keys_of(other) == (old self).keys_of(other) }
+
+  var chain = Chain<K> { before: proof_only(self), latest: proof_only(id) }
   if @waiting.leave(id) is none { release(edit @holders, @wanted[id], edit chain.loose_keys) }
   @wanted.swap_remove(id)
   @follow(chain)
@@ -69,10 +86,18 @@ pub fn Arbiter.remove(edit self, id: Id) -> Changes {
 
 // Decides each entry that the chain reaches, strongest first.
 fn Arbiter.follow(edit self, take chain: Chain<K>) -> Changes {
+  proved require @is_mid_chain(chain) and @is_decided(chain, chain.latest)
+  claim @is_settled() and @differs_by((old chain).before, result)
+  claim identical(@wanted, old @wanted)
+
   loop {
+    invariant @is_mid_chain(chain) and @is_decided(chain, chain.latest)
+    invariant identical(chain.before, (old chain).before)
+
     @call_lines(edit chain)
     id = chain.called.first() else return chain.changes
     chain.called.remove(id)
+    chain.latest = proof_only(id)
 
     // If this entry doesn't take the key that it was waiting for, the next in line has a turn.
     chain.loose_keys.push(@waiting.leave(id) else panic("only a waiting entry is called"))
@@ -82,7 +107,14 @@ fn Arbiter.follow(edit self, take chain: Chain<K>) -> Changes {
 
 // Calls the first in line for each loose key that's still free.
 fn Arbiter.call_lines(self, edit chain: Chain<K>) {
-  for key in chain.loose_keys {
+  proved require @is_mid_chain(chain) and @is_decided(chain, chain.latest)
+  claim @is_mid_chain(chain)
+  claim identical(chain, Chain { ..old chain, loose_keys: [], called: chain.called })
+
+  for at, key in chain.loose_keys {
+    invariant @has_called_rightly(chain)
+    invariant @has_called_all(chain.called, chain.loose_keys[at..])
+
     if not @holders.has(key) and @waiting.first(key) is some(id) { chain.called.add(id) }
   }
 
@@ -92,23 +124,43 @@ fn Arbiter.call_lines(self, edit chain: Chain<K>) {
 // Takes an entry that holds nothing and is in no line, and either gives it all of its keys or puts
 // it in a line.
 fn Arbiter.decide(edit self, id: Id, edit chain: Chain<K>) {
+  proved require id == chain.latest and @is_mid_chain(chain) and @is_undecided(chain)
+  proved require every key: K { @holder(key) != id }
+  claim @is_mid_chain(chain) and @is_decided(chain, id)
+  claim identical(@wanted, old @wanted)
+  claim chain.latest == id and identical(chain.before, (old chain).before)
+
   if @wanted[id].first_where(key => @stronger_holder(key, id) is not none) is some(key) {
     @waiting.join(id, key)
     return
   }
 
-  for key in @wanted[id] {
-    weaker = @holder(key) else continue
-    release(edit @holders, @wanted[weaker], edit chain.loose_keys)
-    @waiting.join(weaker, key)
-    chain.changes.displaced.push(weaker)
+  for at, key in @wanted[id] {
+    invariant @is_mid_chain(chain) and @is_undecided(chain)
+    invariant every other in @wanted[id] { @stronger_holder(other, id) is none }
+    invariant every taken in @wanted[id][..at] { @holder(taken) == id }
+
+    if @holder(key) is some(weaker) and id < weaker {
+      release(edit @holders, @wanted[weaker], edit chain.loose_keys)
+      @waiting.join(weaker, key)
+      chain.changes.displaced.push(weaker)
+    }
+
+    @holders[key] = id
   }
 
-  for key in @wanted[id] { @holders[key] = id }
   chain.changes.activated.push(id)
 }
 
 fn release<K: Key + Copy + Owned>(edit holders: Map<K, Id>, keys: [K], edit loose_keys: List<K>) {
+  claim every key: K {
+    holders.get(key) == if keys.has(key) { none } else { (old holders).get(key) }
+  }
+
+  claim every key: K {
+    loose_keys.has(key) == (keys.has(key) or (old loose_keys).has(key))
+  }
+
   for key in keys { holders.swap_remove(key) }
   loose_keys.extend(keys)
 }

@@ -33,7 +33,7 @@ pub fn WaitingLines.first(self, key: K) -> Id? {
 }
 
 pub fn WaitingLines.join(edit self, id: Id, key: K) {
-  require not @has(id)
+  proved require not @has(id)
   claim @key_of(id) == key
   claim every other: Id { other == id or @key_of(other) == (old self).key_of(other) }
 
