@@ -35,12 +35,24 @@ pub type MultiKeyMap<K: Key + Copy + Owned, V: Owned> {
   claim every id, _ in @values { id.serial < @next_serial }
 
 pub fn MultiKeyMap.new() -> MultiKeyMap<K, V> {
+  claim every id: Id { not result.has(id) }
+
   MultiKeyMap { arbiter: Arbiter.new(), values: Map(), next_serial: 0 }
 }
 
 // Adds an entry that needs all of `keys`. A higher priority wins, and a tie goes to the older
 // entry. A key that's given twice counts once.
 pub fn MultiKeyMap.add(edit self, keys: [K], priority: Int, take value: V) -> Added {
+  claim @has(result.id) and not (old self).has(result.id)
+  claim result.id.priority() == priority and identical(@value_of(result.id), some(old value))
+  claim every key: K { @needs(result.id, key) == keys.has(key) }
+  claim every other: Id {
+    if (old self).has(other) { other.serial < result.id.serial }
+  }
+
+  claim every other: Id { other == result.id or @has_kept(old self, other) }
+  claim @differs_by(old self, result.changes)
+
   id = entry_id.make_id(priority, @next_serial)
   @next_serial += 1
   @values[id] = value
@@ -49,10 +61,21 @@ pub fn MultiKeyMap.add(edit self, keys: [K], priority: Int, take value: V) -> Ad
 
 // Removes an entry, active or waiting. Returns none if it isn't in the map.
 pub fn MultiKeyMap.remove(edit self, id: Id) -> Removed<V>? {
+  claim not @has(id) and every other: Id { other == id or @has_kept(old self, other) }
+  claim match result {
+    some(removed) => identical(some(removed.value), (old self).value_of(id))
+      and removed.was_active == (old self).is_active(id)
+      and @differs_by(old self, removed.changes)
+    none => not (old self).has(id) and identical(self, old self)
+  }
+
   was_active = @is_active(id)
   value = try @values.swap_remove(id)
   Removed { value, was_active, changes: @arbiter.remove(id) }
 }
+
+// Whether an entry is in the map, active or waiting.
+pub fn MultiKeyMap.has(self, id: Id) -> Bool { @values.has(id) }
 
 // Counts the entries, both active and waiting.
 pub fn MultiKeyMap.size(self) -> Size { @values.size }
@@ -79,6 +102,39 @@ pub fn MultiKeyMap.is_active(self, id: Id) -> Bool { @arbiter.is_active(id) }
 // the keys were given. A weaker holder isn't listed, since it would be displaced. The list is empty
 // only for an active entry, and the result is none if the entry isn't in the map.
 pub fn MultiKeyMap.blockers(self, id: Id) -> List<Blocker<K>>? {
+  claim (result is not none) == @has(id)
+  claim if result is some(found) { found.is_empty() == @is_active(id) }
+  claim if result is some(found) {
+    every blocker: Blocker<K> {
+      found.has(blocker)
+        == (@needs(id, blocker.key)
+          and @holder(blocker.key) == blocker.holder
+          and blocker.holder < id)
+    }
+  }
+
   keys = try @keys_of(id)
   keys.filter_map(key => Blocker { key, holder: try @arbiter.stronger_holder(key, id) })
+}
+
+// The claims above are written in terms of these definitions, which are never compiled.
+
+// Whether an entry is in the map, and has this among its keys.
+pub spec fn MultiKeyMap.needs(self, id: Id, key: K) -> Bool {
+  @keys_of(id) is some(keys) and keys.has(key)
+}
+
+// Whether an entry has the keys and the value that it had before, or is still absent.
+pub spec fn MultiKeyMap.has_kept(self, before: MultiKeyMap<K, V>, id: Id) -> Bool {
+  @keys_of(id) == before.keys_of(id) and identical(@value_of(id), before.value_of(id))
+}
+
+// Whether `changes` lists just the entries that were activated or displaced, once each.
+pub spec fn MultiKeyMap.differs_by(self, before: MultiKeyMap<K, V>, changes: Changes) -> Bool {
+  changes.activated.all_distinct(id => id)
+    and changes.displaced.all_distinct(id => id)
+    and every id: Id {
+      changes.activated.has(id) == (@is_active(id) and not before.is_active(id))
+        and changes.displaced.has(id) == (before.is_active(id) and @has(id) and not @is_active(id))
+    }
 }

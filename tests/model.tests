@@ -55,6 +55,7 @@ fn Pair.remove(edit self, id: Id) {
   removed = @map.remove(id)
   expect removed?.value == @entries.first_where(entry => entry.id == id)?.value
   expect (removed?.was_active else false) == before.has(id)
+  expect not @map.has(id)
   @entries.retain(entry => entry.id != id)
   @expect_changes(removed?.changes else Changes {}, before.filter(other => other != id))
   @expect_agreement()
@@ -72,7 +73,7 @@ fn Pair.expect_agreement(self) {
   active = active_among(@entries)
   expect @map.size() == @entries.size and @map.ids() == ranked(@entries).map(entry => entry.id)
   for entry in @entries {
-    expect @map.is_active(entry.id) == active.has(entry)
+    expect @map.has(entry.id) and @map.is_active(entry.id) == active.has(entry)
     expect @map.value_of(entry.id) == entry.value
     expect @map.keys_of(entry.id) == Set.of(entry.keys).keys()
     expect @map.blockers(entry.id) == blockers_among(active, entry)
