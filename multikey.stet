@@ -5,6 +5,9 @@
 
 pub module
 
+must only panic explicitly
+must terminate
+
 import ./src/arbiter as arbitration { Arbiter }
 import ./src/id as entry_id
 

@@ -93,6 +93,7 @@ fn Arbiter.follow(edit self, take chain: Chain<K>) -> Changes {
   loop {
     invariant @is_mid_chain(chain) and @is_decided(chain, chain.latest)
     invariant identical(chain.before, (old chain).before)
+    decreases (chain.latest.priority() - Int.min_value(), Int.max_value() - chain.latest.serial)
 
     @call_lines(edit chain)
     id = chain.called.first() else return chain.changes
@@ -100,7 +101,7 @@ fn Arbiter.follow(edit self, take chain: Chain<K>) -> Changes {
     chain.latest = proof_only(id)
 
     // If this entry doesn't take the key that it was waiting for, the next in line has a turn.
-    chain.loose_keys.push(@waiting.leave(id) else panic("only a waiting entry is called"))
+    chain.loose_keys.push(@waiting.leave(id) else never)
     @decide(id, edit chain)
   }
 }
