@@ -5,9 +5,6 @@
 
 pub module
 
-must only panic explicitly
-must terminate
-
 import ./src/arbiter as arbitration { Arbiter }
 import ./src/id as entry_id
 
@@ -55,6 +52,7 @@ pub fn MultiKeyMap.add(edit self, keys: [K], priority: Int, take value: V) -> Ad
 
   claim every other: Id { other == result.id or @has_kept(old self, other) }
   claim @differs_by(old self, result.changes)
+  claim terminates
 
   id = entry_id.make_id(priority, @next_serial)
   @next_serial += 1
@@ -71,6 +69,8 @@ pub fn MultiKeyMap.remove(edit self, id: Id) -> Removed<V>? {
       and @differs_by(old self, removed.changes)
     none => not (old self).has(id) and identical(self, old self)
   }
+
+  claim terminates
 
   was_active = @is_active(id)
   value = try @values.swap_remove(id)
