@@ -14,3 +14,9 @@ SPEC.md leaves these open. Each says what the package does today.
 5. A change reports exactly the entries that it activated or displaced, once each.
 6. An entry stays in the map, with its keys and its value, until it's removed.
 7. A change follows only its own chain, however many other entries there are.
+
+## Other rules
+- A key that an entry names twice counts once. `keys_of` and `blockers` give keys in the order in which they were first named.
+- A priority can be any Int, including a negative one.
+- `value_of`, `keys_of` and `blockers` return none for an entry that has been removed, and `is_active` returns false.
+- An id prints as `#` and its `serial`, which is the number of entries that were added to its map before it. Ids sort strongest first.

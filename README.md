@@ -1,2 +1,69 @@
 # multikey
-A map in which each entry holds a whole set of keys or none of them. Stronger entries displace weaker ones, which return when their keys come free.
+A map in which each entry holds a whole set of keys or none of them. A plug-in may need three shortcuts together, or a booking a room and a projector, and half is useless. A stronger entry displaces weaker ones, which wait, and return by themselves when their keys come free.
+
+Add it to a program with `stet add DIR local/multikey`, where DIR is this folder.
+
+```stet
+import local/multikey { MultiKeyMap }
+
+fn main() {
+  var bookings = MultiKeyMap<Text, Text>.new()
+  talk = bookings.add(["room", "projector"], 2, "talk").id
+  film = bookings.add(["projector"], 1, "film").id  // This waits for the projector.
+
+  // The exam takes the room, so the talk gives up the projector too, and the film gets it.
+  exam = bookings.add(["room"], 3, "exam")
+  Console.print("{exam.changes.displaced == [talk]}")           // true
+  Console.print("{exam.changes.activated == [exam.id, film]}")  // true
+  Console.print(bookings.get("projector") else "free")          // film
+  for blocker in bookings.blockers(talk) else [] {
+    Console.print("the talk needs the {blocker.key}")           // the talk needs the room
+  }
+
+  _ = bookings.remove(exam.id)
+  Console.print(bookings.get("projector") else "free")          // talk
+}
+```
+
+demo/main.stet is a longer program, which acts on each change that's reported.
+
+## The calls
+A `MultiKeyMap<K, V>` has keys of any type that a Map's could be, as long as they're owned and can be copied, and a value for each entry. One entry *outranks* another if it has the higher priority, or has the same one and was added first. An entry that holds its keys is *active*, and any other is *waiting*.
+
+| Call | What it does |
+|-|-|
+| `add(keys, priority, value)` | Adds an entry, and returns its `id` and the `changes`. |
+| `remove(id)` | Removes an entry, and returns its `value`, whether it `was_active` and the `changes`. Returns none if it isn't in the map. |
+| `get(key)`, `holder(key)` | The value, or the id, of the active entry that holds the key. |
+| `blockers(id)` | Each `key` of the entry's that a stronger entry holds, with that `holder`. It's empty for an active entry. |
+| `is_active(id)`, `has(id)` | Whether the entry holds its keys, and whether it's in the map at all. |
+| `value_of(id)`, `keys_of(id)`, `id.priority()` | What the entry was added with. |
+| `ids()`, `size()` | All the entries, strongest first, and their number. |
+
+- `changes.displaced` lists the entries that were active and now wait, and `changes.activated` those that are newly active, strongest first. Act on the displaced ones first. A new entry is in `activated` if it got its keys, but a removed one is in neither list, so every listed id can be looked up.
+- A value can be edited in place, through `get` or `value_of`. To change an entry's keys or priority, remove it and add it again, which makes it the newest.
+- Use an id only with the map that returned it.
+
+## What a change costs
+A waiting entry stands in line for one key that a stronger entry holds, and isn't looked at until that key comes free. Then the line is tried in order, only until someone takes the key. So a change visits the entries that it displaces or activates, and those that it tries and finds blocked on another key. Each visit costs a few hash lookups for each of the entry's keys, and a search of a sorted line.
+
+The worst case is a crowd that all want the same two keys, which take turns being free. Each turn then moves the whole crowd from one line to the other.
+
+With a million entries, adding or removing one took up to about 3 µs on average in test/scale.stet, and a chain through all of them took under a second.
+
+## What's proved
+After any adds and removes (proved.stet, and the claims in multikey.stet):
+- No two active entries share a key. An active entry holds all of its keys, and a waiting one holds none.
+- The active entries are exactly those that you get by taking all entries by priority, then age, and skipping each that clashes with one already taken.
+- Every waiting entry is blocked by an active one that outranks it. `blockers` names all of those, and no others.
+- `changes` lists exactly the entries that were activated or displaced, once each.
+- A new entry has the keys, priority and value that it was given, and no add or remove loses another entry or alters its keys or value.
+- Every add and remove ends. No lookup or sum in the package's own code can fail, short of 2^56 adds (proofs/guards.stet).
+
+The proofs are checked for maps whose keys and values are Ints. They assume the claims of Stet's own collections.
+
+These are only tested:
+- A change follows only its own chain. test/scale.stet runs large maps, under a time limit that they'd miss otherwise.
+- The order of `blockers` and of `activated`, the count from `size()`, edits to a value, and that a removed entry's id is never used again.
+
+The tests also compare the map, after every change, with a model that works everything out from scratch.

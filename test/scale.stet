@@ -1,5 +1,5 @@
 // Runs large maps of the shapes that would be slow if a change looked beyond its own chain. Each
-// takes well under a second if the work is linear, and would take hours if it were quadratic.
+// takes about a second at most if the work is linear, and misses the time limit if it's quadratic.
 //
 // To try another size, build this file and pass the number of entries.
 
