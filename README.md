@@ -65,5 +65,6 @@ The proofs are checked for maps whose keys and values are Ints. They assume the 
 These are only tested:
 - A change follows only its own chain. test/scale.stet runs large maps, under a time limit that they'd miss otherwise.
 - The order of `blockers` and of `activated`, the count from `size()`, edits to a value, and that a removed entry's id is never used again.
+- That a program which adds the package can be released, and that the example above prints what it shows (test/users_release.sh).
 
 The tests also compare the map, after every change, with a model that works everything out from scratch.

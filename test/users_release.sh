@@ -1,0 +1,56 @@
+#!/bin/sh
+# Releases programs that add the package, as its users do, and checks what they print.
+#
+# The package's own checks can't stand in for this. A user's release proves some of the package's
+# claims again, for that program's types, and applies different rules to its guards.
+set -eu
+
+package=$PWD
+work=$(mktemp -d)
+trap 'rm -rf "$work"' EXIT
+cd "$work"
+
+stet new app tool empty
+cd app
+stet add "$package" local/multikey
+
+# The comment after each Console.print in src/main.stet is the line that it should print.
+release_and_check() {
+  sed -n 's|^ *Console\.print(.*) *// ||p' src/main.stet > ../expected
+  test -s ../expected
+  stet release
+  out/main > ../printed
+  diff ../expected ../printed
+}
+
+echo "README.md's example"
+sed -n '/^```stet$/,/^```$/p' "$package/README.md" | grep -v '^```' > src/main.stet
+release_and_check
+
+echo "A program with types of its own"
+cat > src/main.stet <<'PROGRAM'
+import local/multikey { MultiKeyMap }
+
+type Resource = room(Text) | projector
+data Slot { resource: Resource, hour: u8 }
+
+// This can't be copied or compared.
+unique type Ticket { owner: Text }
+
+fn main() {
+  var slots = MultiKeyMap<Slot, Ticket>.new()
+  hall = Slot { resource: :room("hall"), hour: 9 }
+  projector = Slot { resource: :projector, hour: 9 }
+  talk = slots.add([hall, projector], 1, Ticket { owner: "Ann" }).id
+  exam = slots.add([hall], 2, Ticket { owner: "Bo" }).id
+  Console.print("{slots.blockers(talk)?.size else 0} of {slots.size()}")  // 1 of 2
+  Console.print(slots.remove(exam)?.value.owner else "nobody")            // Bo
+  Console.print(slots.get(projector)?.owner else "nobody")                // Ann
+
+  var tiles = MultiKeyMap<(Int, Int), F64>.new()
+  rug = tiles.add([(0, 0), (0, 1)], 1, 2.5).id
+  _ = tiles.remove(tiles.add([(0, 1)], 2, 0.5).id)
+  Console.print("{tiles.ids() == [rug]} {tiles.get((0, 0)) else 0.0}")  // true 2.5
+}
+PROGRAM
+release_and_check
