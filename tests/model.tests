@@ -22,19 +22,32 @@ fn active_among(entries: [Entry]) -> List<Entry> {
   taken
 }
 
+// The package does this with a Set, so the model mustn't.
+fn first_mentions(keys: [Int]) -> List<Int> {
+  var kept = List<Int>()
+  for at, key in keys {
+    if not keys[..at].has(key) { kept.push(key) }
+  }
+
+  kept
+}
+
 // An entry's value is the number of entries that were added before it, so it gives the age too.
 fn blockers_among(active: [Entry], entry: Entry) -> List<Blocker<Int>> {
-  Set.of(entry.keys).filter_map(key => {
+  first_mentions(entry.keys).filter_map(key => {
     holder = try active.first_where(other => other.keys.has(key))
     is_stronger = (holder.priority, -holder.value) > (entry.priority, -entry.value)
     if is_stronger { Blocker { key, holder: holder.id } } else { none }
   })
 }
 
-// A map and its model, which are given the same changes. Keys are below key_count.
-type Pair {
+// A map and its model, which are given the same changes. The model's keys are numbers below
+// key_count, and the map gets a different K for each. Values are translated in the same way.
+type Pair<K: Key + Copy + Owned, V: Equal + Copy + Owned> {
   key_count: Int,
-  map: MultiKeyMap<Int, Int> = MultiKeyMap.new(),
+  key_for: fn(Int) -> K,
+  value_for: fn(Int) -> V,
+  map: MultiKeyMap<K, V> = MultiKeyMap.new(),
   entries: List<Entry> = [],
   issued: List<Id> = [],
 }
@@ -42,8 +55,8 @@ type Pair {
 fn Pair.add(edit self, keys: [Int], priority: Int) {
   value = @issued.size
   before = @active_ids()
-  Added { id, changes } = @map.add(keys, priority, value)
-  expect not @issued.has(id) and id.priority() == priority
+  Added { id, changes } = @map.add(keys.map(key => @key_for(key)), priority, @value_for(value))
+  expect not @issued.has(id) and id.priority() == priority and id.serial == @issued.size
   @issued.push(id)
   @entries.push(Entry { id, keys, priority, value })
   @expect_changes(changes, before)
@@ -53,13 +66,15 @@ fn Pair.add(edit self, keys: [Int], priority: Int) {
 fn Pair.remove(edit self, id: Id) {
   before = @active_ids()
   removed = @map.remove(id)
-  expect removed?.value == @entries.first_where(entry => entry.id == id)?.value
+  expect removed?.value == @value_in(@entries.first_where(entry => entry.id == id))
   expect (removed?.was_active else false) == before.has(id)
   expect not @map.has(id)
   @entries.retain(entry => entry.id != id)
   @expect_changes(removed?.changes else Changes {}, before.filter(other => other != id))
   @expect_agreement()
 }
+
+fn Pair.value_in(self, entry: Entry?) -> V? { @value_for((try entry).value) }
 
 fn Pair.active_ids(self) -> List<Id> { active_among(@entries).map(entry => entry.id) }
 
@@ -74,15 +89,24 @@ fn Pair.expect_agreement(self) {
   expect @map.size() == @entries.size and @map.ids() == ranked(@entries).map(entry => entry.id)
   for entry in @entries {
     expect @map.has(entry.id) and @map.is_active(entry.id) == active.has(entry)
-    expect @map.value_of(entry.id) == entry.value
-    expect @map.keys_of(entry.id) == Set.of(entry.keys).keys()
-    expect @map.blockers(entry.id) == blockers_among(active, entry)
+    expect @map.value_of(entry.id) == @value_for(entry.value)
+    expect @map.keys_of(entry.id) == first_mentions(entry.keys).map(key => @key_for(key))
+    expect @map.blockers(entry.id) == blockers_among(active, entry).map(blocker => {
+      Blocker { key: @key_for(blocker.key), holder: blocker.holder }
+    })
   }
 
   for key in 0..@key_count {
     holder = active.first_where(entry => entry.keys.has(key))
-    expect @map.holder(key) == holder?.id and @map.get(key) == holder?.value
+    expect @map.holder(@key_for(key)) == holder?.id
+    expect @map.get(@key_for(key)) == @value_in(holder)
   }
+}
+
+fn as_int(number: Int) -> Int { number }
+
+fn int_pair(key_count: Int) -> Pair<Int, Int> {
+  Pair { key_count, key_for: as_int, value_for: as_int }
 }
 
 // There are few keys and priorities, so that clashes and ties are common.
@@ -90,8 +114,12 @@ type SmallKey = Int where 0 <= it < 6
 type SmallPriority = Int where -1 <= it <= 2
 type Step = add(List<SmallKey>, SmallPriority) | remove(u8)
 
-test "any steps leave the map as the model has it" (steps: List<Step>) {
-  var pair = Pair { key_count: 6 }
+fn follow_steps<K: Key + Copy + Owned, V: Equal + Copy + Owned>(
+  steps: [Step],
+  take key_for: fn(Int) -> K,
+  take value_for: fn(Int) -> V,
+) {
+  var pair = Pair { key_count: 6, key_for, value_for }
   for step in steps {
     match step {
       :add(keys, priority) => pair.add(keys.map(key => Int(key)), priority)
@@ -103,9 +131,40 @@ test "any steps leave the map as the model has it" (steps: List<Step>) {
   }
 }
 
+test "any steps leave the map as the model has it" (steps: List<Step>) {
+  follow_steps(steps, as_int, as_int)
+}
+
+// The first of these is empty, and each is the start of the next.
+fn as_text(number: Int) -> Text { "café ".repeat(number) }
+
+// These differ only in where the text is split.
+fn as_tuple(number: Int) -> (Text, Text) { ("a".repeat(number), "a".repeat(5 - number)) }
+
+fn as_list(number: Int) -> List<u8> { List.filled(number, u8(0)) }
+
+type Resource = room(Text) | projector
+data Slot { resource: Resource, hour: Int }
+
+fn as_slot(number: Int) -> Slot {
+  Slot { resource: if number < 2 { :projector } else { :room("{number / 2}") }, hour: number % 2 }
+}
+
+test "so they do with text for keys and values" (steps: List<Step>) {
+  follow_steps(steps, as_text, as_text)
+}
+
+test "so they do with tuples for keys, and lists for values" (steps: List<Step>) {
+  follow_steps(steps, as_tuple, as_list)
+}
+
+test "so they do with a user's own types" (steps: List<Step>) {
+  follow_steps(steps, as_slot, as_slot)
+}
+
 test "so does every map of three entries and three keys, emptied from any entry on" {
   key_sets: List<List<Int>> = [[], [0], [1], [2], [0, 1], [1, 2], [2, 0], [2, 1, 0]]
-  var pair = Pair { key_count: 3 }
+  var pair = int_pair(3)
   for _ in 0..3 { pair.add(key_sets[each(0..key_sets.size)], each(0..3)) }
 
   start = each(0..3)
@@ -115,7 +174,7 @@ test "so does every map of three entries and three keys, emptied from any entry 
 // Generated steps make small maps, whose chains are short.
 test "so does a long run on a crowded map" {
   var rng = random.new(each(1, 2, 3))
-  var pair = Pair { key_count: each(8, 40) }
+  var pair = int_pair(each(8, 40))
   for _ in 0..400 {
     if rng.below(100) < pair.entries.size {
       pair.remove(copy pair.entries[rng.below(pair.entries.size)].id)
