@@ -11,7 +11,7 @@ SPEC.md leaves these open. Each says what the package does today.
 2. An active entry holds all of its keys, and a waiting entry holds none.
 3. The active entries are exactly those that you'd get by taking all entries by priority, then age, and skipping each that clashes with one already taken.
 4. Every waiting entry is blocked by an active one that outranks it, and can find out which, and on what key.
-5. A change reports exactly the entries that it activated or displaced, once each.
+5. A change reports exactly the entries that it activated or displaced, once each and strongest first.
 6. An entry stays in the map, with its keys and its value, until it's removed.
 7. A change follows only its own chain, however many other entries there are.
 

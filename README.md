@@ -40,7 +40,7 @@ A `MultiKeyMap<K, V>` has keys of any type that a Map's could be, as long as the
 | `value_of(id)`, `keys_of(id)`, `id.priority()` | What the entry was added with. |
 | `ids()`, `size()` | All the entries, strongest first, and their number. |
 
-- `changes.displaced` lists the entries that were active and now wait, and `changes.activated` those that are newly active, strongest first. Act on the displaced ones first. A new entry is in `activated` if it got its keys, but a removed one is in neither list, so every listed id can be looked up.
+- `changes.displaced` lists the entries that were active and now wait, and `changes.activated` those that are newly active. Both lists are strongest first. Act on the displaced ones first. A new entry is in `activated` if it got its keys, but a removed one is in neither list, so every listed id can be looked up.
 - A value can be edited in place, through `get` or `value_of`. To change an entry's keys or priority, remove it and add it again, which makes it the newest.
 - Use an id only with the map that returned it.
 
@@ -56,7 +56,7 @@ After any adds and removes (proved.stet, and the claims in multikey.stet):
 - No two active entries share a key. An active entry holds all of its keys, and a waiting one holds none.
 - The active entries are exactly those that you get by taking all entries by priority, then age, and skipping each that clashes with one already taken.
 - Every waiting entry is blocked by an active one that outranks it. `blockers` names all of those, and no others.
-- `changes` lists exactly the entries that were activated or displaced, once each.
+- `changes` lists exactly the entries that were activated or displaced, once each and strongest first.
 - A new entry has the keys, priority and value that it was given, and no add or remove loses another entry or alters its keys or value.
 - Every add and remove ends. No lookup or sum in the package's own code can fail, short of 2^56 adds (proofs/guards.stet).
 
@@ -64,7 +64,7 @@ The proofs are checked for maps whose keys and values are Ints. They assume the 
 
 These are only tested:
 - A change follows only its own chain. test/scale.stet runs large maps, under a time limit that they'd miss otherwise.
-- The order of `blockers` and of `activated`, the count from `size()`, edits to a value, and that a removed entry's id is never used again.
+- The order of `blockers`, the count from `size()`, edits to a value, and that a removed entry's id is never used again.
 - That a program which adds the package can be released, and that the example above prints what it shows (test/users_release.sh).
 
 The tests also compare the map, after every change, with a model that works everything out from scratch.

@@ -6,14 +6,14 @@
 pub module
 
 import ./src/arbiter as arbitration { Arbiter }
-import ./src/id as entry_id
+import ./src/id as entry_id { is_ranked }
 
 // Names an entry of the map that returned it, and is never reused by that map. Ids sort strongest
 // first, and `id.priority()` is the entry's priority.
 pub type Id = entry_id.Id
 
-// The entries that a call `displaced`, and those that it `activated`. These are net changes, and
-// every id in them is still in the map.
+// The entries that a call `displaced`, and those that it `activated`. Each list is strongest first.
+// These are net changes, and every id in them is still in the map.
 pub type Changes = arbitration.Changes
 
 // The new entry is in `changes.activated` if it got its keys.
@@ -132,12 +132,10 @@ pub spec fn MultiKeyMap.has_kept(self, before: MultiKeyMap<K, V>, id: Id) -> Boo
   @keys_of(id) == before.keys_of(id) and identical(@value_of(id), before.value_of(id))
 }
 
-// Whether `changes` lists just the entries that were activated or displaced, once each.
+// Whether `changes` lists just the entries that were activated or displaced, in order.
 pub spec fn MultiKeyMap.differs_by(self, before: MultiKeyMap<K, V>, changes: Changes) -> Bool {
-  changes.activated.all_distinct(id => id)
-    and changes.displaced.all_distinct(id => id)
-    and every id: Id {
-      changes.activated.has(id) == (@is_active(id) and not before.is_active(id))
-        and changes.displaced.has(id) == (before.is_active(id) and @has(id) and not @is_active(id))
-    }
+  is_ranked(changes.activated) and is_ranked(changes.displaced) and every id: Id {
+    changes.activated.has(id) == (@is_active(id) and not before.is_active(id))
+      and changes.displaced.has(id) == (before.is_active(id) and @has(id) and not @is_active(id))
+  }
 }

@@ -9,7 +9,7 @@
 
 part arbiter_invariants
 
-import ./id { Id }
+import ./id { Id, is_ranked }
 import ./rank_queue { RankQueue }
 import ./waiting_lines { WaitingLines }
 
@@ -19,12 +19,12 @@ pub type Arbiter<K: Key + Copy + Owned> {
   waiting: WaitingLines<K>,
 }
 
-// The net effect of adding or removing an entry. No entry is listed twice, and each that's listed
-// is in the map.
+// The net effect of adding or removing an entry. Both lists are strongest first. No entry is listed
+// twice, and each that's listed is in the map.
 pub data Changes {
   // Entries that were active and are now waiting.
   displaced: List<Id> = [],
-  // Entries that are now active and weren't before, strongest first. A new entry can be one.
+  // Entries that are now active and weren't before. A new entry can be one.
   activated: List<Id> = [],
 }
 
@@ -96,7 +96,7 @@ fn Arbiter.follow(edit self, take chain: Chain<K>) -> Changes {
     decreases (chain.latest.priority() - Int.min_value(), Int.max_value() - chain.latest.serial)
 
     @call_lines(edit chain)
-    id = chain.called.first() else return chain.changes
+    id = chain.called.first() else break
     chain.called.remove(id)
     chain.latest = proof_only(id)
 
@@ -104,6 +104,9 @@ fn Arbiter.follow(edit self, take chain: Chain<K>) -> Changes {
     chain.loose_keys.push(@waiting.leave(id) else never)
     @decide(id, edit chain)
   }
+
+  chain.changes.displaced.sort()
+  chain.changes
 }
 
 // Calls the first in line for each loose key that's still free.

@@ -14,9 +14,11 @@ pub spec fn Arbiter.is_settled(self) -> Bool {
   }
 }
 
-// Whether `changes` lists just what has changed since `before`, and lists nothing twice.
+// Whether `changes` lists just what has changed since `before`, strongest first.
 pub spec fn Arbiter.differs_by(self, before: Arbiter<K>, changes: Changes) -> Bool {
-  has_no_repeats(changes) and every id: Id { @is_reported(before, changes, id) }
+  is_ranked(changes.displaced)
+    and is_ranked(changes.activated)
+    and every id: Id { @is_reported(before, changes, id) }
 }
 
 // Only an active entry holds a key, and only a weaker one stands in the key's line. Both want it.
@@ -42,19 +44,14 @@ spec fn Arbiter.is_reported(self, before: Arbiter<K>, changes: Changes, id: Id) 
     and changes.displaced.has(id) == (@waiting.has(id) and before.is_active(id))
 }
 
-spec fn has_no_repeats(changes: Changes) -> Bool {
-  changes.displaced.all_distinct(id => id) and every j in 0..changes.activated.size {
-    every i in 0..j { changes.activated[i] < changes.activated[j] }
-  }
-}
-
 // ## Partway through a chain
 
 // This says nothing of whether the chain's latest entry has been decided.
 spec fn Arbiter.is_mid_chain(self, chain: Chain<K>) -> Bool {
   @is_orderly()
     and (every id: Id { id == chain.latest or @is_decided(chain, id) })
-    and has_no_repeats(chain.changes)
+    and chain.changes.displaced.all_distinct(id => id)
+    and is_ranked(chain.changes.activated)
     and @is_final_so_far(chain)
     and @has_called_rightly(chain)
     and @has_called_all(chain.called, chain.loose_keys)

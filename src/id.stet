@@ -16,3 +16,10 @@ pub fn make_id(priority: Int, serial: Size) -> Id {
 }
 
 pub fn Id.priority(self) -> Int { -1 - @inverted_priority }
+
+// Whether each id outranks all that come after it, so that none is listed twice.
+pub spec fn is_ranked(ids: [Id]) -> Bool {
+  every j in 0..ids.size {
+    every i in 0..j { ids[i] < ids[j] }
+  }
+}

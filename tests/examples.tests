@@ -120,6 +120,13 @@ test "a chain is reported from end to end, and so is its undoing" {
   expect removed.changes == Changes { displaced: [bc, d], activated: [ab, cd] }
 }
 
+test "the displaced are listed strongest first, whichever lost its key first" {
+  var map = new_map()
+  a = map.add(["a"], 1, "a").id
+  b = map.add(["b"], 2, "b").id
+  expect map.add(["a", "b"], 3, "both").changes.displaced == [b, a]
+}
+
 test "an entry that would only get a key for a moment isn't reported" {
   var map = new_map()
   both = map.add(["a", "b"], 3, "both").id

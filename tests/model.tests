@@ -81,7 +81,7 @@ fn Pair.active_ids(self) -> List<Id> { active_among(@entries).map(entry => entry
 fn Pair.expect_changes(self, changes: Changes, before: [Id]) {
   after = @active_ids()
   expect changes.activated == after.filter(id => not before.has(id))
-  expect changes.displaced.sorted() == before.filter(id => not after.has(id))
+  expect changes.displaced == before.filter(id => not after.has(id))
 }
 
 fn Pair.expect_agreement(self) {
