@@ -55,16 +55,18 @@ With a million entries, adding or removing one took up to about 3 µs on average
 After any adds and removes (proved.stet, and the claims in multikey.stet):
 - No two active entries share a key. An active entry holds all of its keys, and a waiting one holds none.
 - The active entries are exactly those that you get by taking all entries by priority, then age, and skipping each that clashes with one already taken.
-- Every waiting entry is blocked by an active one that outranks it. `blockers` names all of those, and no others.
+- Every waiting entry is blocked by an active one that outranks it. `blockers` names all of those and no others, in the order of the entry's keys.
 - `changes` lists exactly the entries that were activated or displaced, once each and strongest first.
 - A new entry has the keys, priority and value that it was given, and no add or remove loses another entry or alters its keys or value.
+- A key that's named twice counts once, and keeps the place where it was first named.
+- `ids()` lists every entry, strongest first, and `size()` is their number. No id is given out twice, even after its entry is removed.
+- Replacing a value through `get` or `value_of` changes that value, and nothing else.
 - Every add and remove ends. No lookup or sum in the package's own code can fail, short of 2^56 adds (proofs/guards.stet).
 
 The proofs are checked for maps whose keys and values are Ints. They assume the claims of Stet's own collections.
 
 These are only tested:
 - A change follows only its own chain. test/scale.stet runs large maps, under a time limit that they'd miss otherwise.
-- The order of `blockers`, the count from `size()`, edits to a value, and that a removed entry's id is never used again.
 - That a program which adds the package can be released, and that the example above prints what it shows (test/users_release.sh).
 
 The tests also compare the map, after every change, with a model that works everything out from scratch.

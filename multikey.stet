@@ -35,7 +35,7 @@ pub type MultiKeyMap<K: Key + Copy + Owned, V: Owned> {
   claim every id, _ in @values { id.serial < @next_serial }
 
 pub fn MultiKeyMap.new() -> MultiKeyMap<K, V> {
-  claim every id: Id { not result.has(id) }
+  claim result.add_count() == 0 and every id: Id { not result.has(id) }
 
   MultiKeyMap { arbiter: Arbiter.new(), values: Map(), next_serial: 0 }
 }
@@ -46,6 +46,8 @@ pub fn MultiKeyMap.add(edit self, keys: [K], priority: Int, take value: V) -> Ad
   claim @has(result.id) and not (old self).has(result.id)
   claim result.id.priority() == priority and identical(@value_of(result.id), some(old value))
   claim every key: K { @needs(result.id, key) == keys.has(key) }
+  claim @keys_of(result.id) is some(kept) and is_in_order_of_mention(kept, keys)
+  claim result.id.serial == (old self).add_count() and @add_count() == (old self).add_count() + 1
   claim every other: Id {
     if (old self).has(other) { other.serial < result.id.serial }
   }
@@ -63,6 +65,7 @@ pub fn MultiKeyMap.add(edit self, keys: [K], priority: Int, take value: V) -> Ad
 // Removes an entry, active or waiting. Returns none if it isn't in the map.
 pub fn MultiKeyMap.remove(edit self, id: Id) -> Removed<V>? {
   claim not @has(id) and every other: Id { other == id or @has_kept(old self, other) }
+  claim @add_count() == (old self).add_count()
   claim match result {
     some(removed) => identical(some(removed.value), (old self).value_of(id))
       and removed.was_active == (old self).is_active(id)
@@ -116,11 +119,30 @@ pub fn MultiKeyMap.blockers(self, id: Id) -> List<Blocker<K>>? {
     }
   }
 
+  claim if result is some(found) and @keys_of(id) is some(needed) {
+    found.map(blocker => blocker.key)
+      == needed.filter(key => @holder(key) is some(holder) and holder < id)
+  }
+
   keys = try @keys_of(id)
   keys.filter_map(key => Blocker { key, holder: try @arbiter.stronger_holder(key, id) })
 }
 
 // The claims above are written in terms of these definitions, which are never compiled.
+
+// How many entries have ever been added. It's the next id's serial, so no id is given out twice.
+pub spec fn MultiKeyMap.add_count(self) -> Int { @next_serial }
+
+// Whether `kept` has no repeats, and is in the order in which `named` first mentions its keys.
+pub spec fn is_in_order_of_mention<K: Key>(kept: [K], named: [K]) -> Bool {
+  every j in 0..kept.size {
+    every i in 0..j {
+      named.find(kept[i]) is some(earlier)
+        and named.find(kept[j]) is some(later)
+        and earlier < later
+    }
+  }
+}
 
 // Whether an entry is in the map, and has this among its keys.
 pub spec fn MultiKeyMap.needs(self, id: Id, key: K) -> Bool {

@@ -77,3 +77,30 @@ proof fn agrees_up_to(map: AnyMap, order: [Id], count: Int) {
 
 // So there's always such an order, and a user can get it.
 pub proof fn ids_are_the_ranking(map: AnyMap) { claim is_ranking(map, map.ids()) }
+
+pub proof fn size_counts_each_entry_once(map: AnyMap) { claim map.size() == map.ids().size }
+
+// A claim on `value_of` can't say what a caller's edit does, so this makes one.
+pub fn edit_by_id(edit map: AnyMap, id: Id, value: Int) {
+  claim if map.has(id) { map.value_of(id) == value }
+  claim is_same_but_for_a_value(map, old map, id)
+
+  if edit map.value_of(id) is some(place) { place = value }
+}
+
+pub fn edit_by_key(edit map: AnyMap, key: Int, value: Int) {
+  claim match (old map).holder(key) {
+    some(id) => map.value_of(id) == value and is_same_but_for_a_value(map, old map, id)
+    none => identical(map, old map)
+  }
+
+  if edit map.get(key) is some(place) { place = value }
+}
+
+spec fn is_same_but_for_a_value(map: AnyMap, before: AnyMap, edited: Id) -> Bool {
+  every id: Id {
+    map.keys_of(id) == before.keys_of(id)
+      and map.is_active(id) == before.is_active(id)
+      and (id == edited or map.has_kept(before, id))
+  }
+}
