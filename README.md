@@ -66,7 +66,7 @@ After any adds and removes (proved.stet, and the claims in multikey.stet):
 The proofs are checked for maps whose keys and values are Ints. They assume the claims of Stet's own collections.
 
 These are only tested:
-- A change follows only its own chain. test/scale.stet runs large maps, under a time limit that they'd miss otherwise.
+- A change follows only its own chain. For each of several shapes, test/scale.stet compares the time for one large map with that for many small ones.
 - That a program which adds the package can be released, and that the example above prints what it shows (test/users_release.sh).
 
 The tests also compare the map, after every change, with a model that works everything out from scratch.

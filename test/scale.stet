@@ -1,16 +1,23 @@
-// Runs large maps of the shapes that would be slow if a change looked beyond its own chain. Each
-// takes about a second at most if the work is linear, and misses the time limit if it's quadratic.
+// Checks that a change costs about the same however many other entries there are.
+//
+// Each shape would be slow if a change looked beyond its own chain. It's run on many small maps,
+// and then on one that's as large as all of them together. If the work is linear, the large map
+// takes up to five times as long, because of the caches. If it's quadratic, it takes about
+// `small_maps` times as long. That doesn't depend on the machine's speed, as a time limit does.
 //
 // To try another size, build this file and pass the number of entries.
 
 import multikey { Id, MultiKeyMap }
 import random
+import unix { Process }
 
+const small_maps = 200
+const max_slowdown = 25
 const time_limit = 60s
 
 type Bookings = MultiKeyMap<Int, ()>
 
-// Times one shape, and stops it as soon as it's wrong or late.
+// Stops a shape as soon as it's wrong or late.
 type Trial { name: Text, start: MonotonicTime }
 
 fn Trial.check(self, is_right: Bool) {
@@ -18,19 +25,28 @@ fn Trial.check(self, is_right: Bool) {
   if Clock.monotonic() - @start > time_limit { panic("{@name}: took over {time_limit}") }
 }
 
-fn run(name: Str, shape: fn(Trial)) {
+// This leaves out the time that other programs take from this one.
+fn cpu_micros() -> Int { Process.read_clock(:thread) / 1000 }
+
+fn run(name: Str, size: Int, shape: fn(Trial, Int)) {
   trial = Trial { name, start: Clock.monotonic() }
-  shape(trial)
-  Console.print("{name}: {(Clock.monotonic() - trial.start).ms()} ms")
+  start = cpu_micros()
+  for _ in 0..small_maps { shape(trial, size / small_maps) }
+  small = cpu_micros() - start
+  shape(trial, size)
+  large = cpu_micros() - start - small
+
+  Console.print("{name}: {large / 1000} ms, and {small / 1000} ms as {small_maps} small maps")
+  if large > max_slowdown * small { panic("{name}: a change costs more in a larger map") }
 }
 
 fn main() {
   size = if Env.args() is [count] { count.to_int() else panic("not a number") } else { 200_000 }
-  run("one long chain", trial => long_chain(trial, size))
-  run("one crowded key", trial => crowded_key(trial, size))
-  run("a crowd that's blocked elsewhere", trial => blocked_elsewhere(trial, size))
-  run("one entry with many keys", trial => wide_entry(trial, size))
-  run("random turnover", trial => turnover(trial, size))
+  run("one long chain", size, long_chain)
+  run("one crowded key", size, crowded_key)
+  run("a crowd that's blocked elsewhere", size, blocked_elsewhere)
+  run("one entry with many keys", size, wide_entry)
+  run("random turnover", size, turnover)
 }
 
 // Each entry shares a key with the next, so a new head flips every one of them.
