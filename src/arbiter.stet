@@ -10,11 +10,12 @@
 part arbiter_invariants
 
 import ./id { Id, is_ranked }
+import ./needs { Needs }
 import ./rank_queue { RankQueue }
 import ./waiting_lines { WaitingLines }
 
 pub type Arbiter<K: Key + Copy + Owned> {
-  wanted: Map<Id, List<K>>,
+  wanted: Map<Id, Needs<K>>,
   holders: Map<K, Id>,
   waiting: WaitingLines<K>,
 }
@@ -51,11 +52,14 @@ pub fn Arbiter.holder(self, key: K) -> Id? { try @holders.get(key) }
 
 // Returns a key's holder if it outranks the given entry.
 pub fn Arbiter.stronger_holder(self, key: K, id: Id) -> Id? {
-  holder = try @holder(key)
-  if holder < id { holder } else { none }
+  if is_held_against(@holders, key, id) { @holder(key) } else { none }
 }
 
-pub fn Arbiter.keys_of(self, id: Id) -> [K]? { (try @wanted.get(id))[..] }
+fn is_held_against<K: Key>(holders: Map<K, Id>, key: K, id: Id) -> Bool {
+  holders.get(key) is some(holder) and holder < id
+}
+
+pub fn Arbiter.keys_of(self, id: Id) -> [K]? { (try @wanted.get(id)).keys[..] }
 
 pub fn Arbiter.is_active(self, id: Id) -> Bool { @wanted.has(id) and not @waiting.has(id) }
 
@@ -67,7 +71,7 @@ pub fn Arbiter.add(edit self, id: Id, take keys: List<K>) -> Changes {
   claim every other: Id { other == id or @keys_of(other) == (old self).keys_of(other) }
 
   var chain = Chain<K> { before: proof_only(self), latest: proof_only(id) }
-  @wanted[id] = keys
+  @wanted[id] = Needs.new(keys)
   @decide(id, edit chain)
   @follow(chain)
 }
@@ -79,7 +83,10 @@ pub fn Arbiter.remove(edit self, id: Id) -> Changes {
   claim every other: Id { other == id or @keys_of(other) == (old self).keys_of(other) }
 
   var chain = Chain<K> { before: proof_only(self), latest: proof_only(id) }
-  if @waiting.leave(id) is none { release(edit @holders, @wanted[id], edit chain.loose_keys) }
+  if @waiting.leave(id) is none {
+    release(edit @holders, @wanted[id].keys, edit chain.loose_keys)
+  }
+
   @wanted.swap_remove(id)
   @follow(chain)
 }
@@ -88,9 +95,10 @@ pub fn Arbiter.remove(edit self, id: Id) -> Changes {
 fn Arbiter.follow(edit self, take chain: Chain<K>) -> Changes {
   proved require @is_mid_chain(chain) and @is_decided(chain, chain.latest)
   claim @is_settled() and @differs_by((old chain).before, result)
-  claim identical(@wanted, old @wanted)
+  claim @has_same_entries(old self)
 
   loop {
+    invariant @has_same_entries(old self)
     invariant @is_mid_chain(chain) and @is_decided(chain, chain.latest)
     invariant identical(chain.before, (old chain).before)
     decreases (chain.latest.priority() - Int.min_value(), Int.max_value() - chain.latest.serial)
@@ -131,21 +139,21 @@ fn Arbiter.decide(edit self, id: Id, edit chain: Chain<K>) {
   proved require id == chain.latest and @is_mid_chain(chain) and @is_undecided(chain)
   proved require every key: K { @holder(key) != id }
   claim @is_mid_chain(chain) and @is_decided(chain, id)
-  claim identical(@wanted, old @wanted)
+  claim @has_same_entries(old self)
   claim chain.latest == id and identical(chain.before, (old chain).before)
 
-  if @wanted[id].first_where(key => @stronger_holder(key, id) is not none) is some(key) {
+  if @wanted[id].find_next(key => is_held_against(@holders, key, id)) is some(key) {
     @waiting.join(id, key)
     return
   }
 
-  for at, key in @wanted[id] {
+  for at, key in @wanted[id].keys {
     invariant @is_mid_chain(chain) and @is_undecided(chain)
-    invariant every other in @wanted[id] { @stronger_holder(other, id) is none }
-    invariant every taken in @wanted[id][..at] { @holder(taken) == id }
+    invariant every other in @wanted[id].keys { @stronger_holder(other, id) is none }
+    invariant every taken in @wanted[id].keys[..at] { @holder(taken) == id }
 
     if @holder(key) is some(weaker) and id < weaker {
-      release(edit @holders, @wanted[weaker], edit chain.loose_keys)
+      release(edit @holders, @wanted[weaker].keys, edit chain.loose_keys)
       @waiting.join(weaker, key)
       chain.changes.displaced.push(weaker)
     }

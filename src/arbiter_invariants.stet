@@ -5,7 +5,11 @@ part of arbiter
 // ## Between changes
 
 pub spec fn Arbiter.wants(self, id: Id, key: K) -> Bool {
-  @wanted.get(id) is some(keys) and keys.has(key)
+  @wanted.get(id) is some(needs) and needs.keys.has(key)
+}
+
+spec fn Arbiter.has_same_entries(self, before: Arbiter<K>) -> Bool {
+  every id: Id { @keys_of(id) == before.keys_of(id) }
 }
 
 pub spec fn Arbiter.is_settled(self) -> Bool {

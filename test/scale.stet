@@ -46,6 +46,7 @@ fn main() {
   run("one crowded key", size, crowded_key)
   run("a crowd that's blocked elsewhere", size, blocked_elsewhere)
   run("one entry with many keys", size, wide_entry)
+  run("many keys that come free in turn", size, keys_freed_in_turn)
   run("random turnover", size, turnover)
 }
 
@@ -99,6 +100,24 @@ fn wide_entry(trial: Trial, size: Int) {
   trial.check(wide.changes.displaced.size == size)
   trial.check(map.add([size - 1], 2, ()).changes.activated.size == size)
   trial.check(map.blockers(wide.id)?.size == 1)
+}
+
+// One entry waits for every key. Their holders leave in the order in which it named the keys, then
+// in the opposite order, and then at random.
+fn keys_freed_in_turn(trial: Trial, size: Int) {
+  keys = List.filled_by(size, key => key)
+  var shuffled = copy keys, rng = random.new(1)
+  rng.shuffle(edit shuffled)
+  for order in [copy keys, keys.reversed(), shuffled] {
+    var map = Bookings.new()
+    holders = order.map(key => map.add([key], 1, ()).id)
+    wide = map.add(keys, 0, ()).id
+    for holder in holders {
+      trial.check(not map.is_active(wide) and map.remove(holder) is not none)
+    }
+
+    trial.check(map.is_active(wide))
+  }
 }
 
 // Each entry wants three keys, and is later replaced by another.
