@@ -2,7 +2,8 @@
 //
 // A waiting entry stands in the line of just one key, which a stronger entry holds. Until that key
 // comes free the entry can't return, so nothing looks at it. When a key does come free, its line is
-// called one entry at a time, and only until somebody takes the key.
+// called one entry at a time, and only until somebody takes the key. Entries that are turned
+// away by the same keys form a crowd, which is tried and moved as one.
 //
 // A decision can only affect weaker entries. So a chain decides its entries strongest first, and
 // never has to undo a decision.
@@ -12,12 +13,12 @@ part arbiter_invariants
 import ./id { Id, is_ranked }
 import ./needs { Needs }
 import ./rank_queue { RankQueue }
-import ./waiting_lines { WaitingLines }
+import ./waiting_room { WaitingRoom }
 
 pub type Arbiter<K: Key + Copy + Owned> {
   wanted: Map<Id, Needs<K>>,
   holders: Map<K, Id>,
-  waiting: WaitingLines<K>,
+  waiting: WaitingRoom<K>,
 }
 
 // The net effect of adding or removing an entry. Both lists are strongest first. No entry is listed
@@ -45,7 +46,7 @@ type Chain<K: Key + Copy + Owned> {
 pub fn Arbiter.new() -> Arbiter<K> {
   claim result.is_settled() and every id: Id { result.keys_of(id) is none }
 
-  Arbiter { wanted: Map(), holders: Map(), waiting: WaitingLines.new() }
+  Arbiter { wanted: Map(), holders: Map(), waiting: WaitingRoom.new() }
 }
 
 pub fn Arbiter.holder(self, key: K) -> Id? { try @holders.get(key) }
@@ -72,7 +73,11 @@ pub fn Arbiter.add(edit self, id: Id, take keys: List<K>) -> Changes {
 
   var chain = Chain<K> { before: proof_only(self), latest: proof_only(id) }
   @wanted[id] = Needs.new(keys)
-  @decide(id, edit chain)
+  match @blocked_key(id, []) {
+    some(key) => @waiting.join(id, key)
+    none => @activate(id, edit chain)
+  }
+
   @follow(chain)
 }
 
@@ -105,12 +110,7 @@ fn Arbiter.follow(edit self, take chain: Chain<K>) -> Changes {
 
     @call_lines(edit chain)
     id = chain.called.first() else break
-    chain.called.remove(id)
-    chain.latest = proof_only(id)
-
-    // If this entry doesn't take the key that it was waiting for, the next in line has a turn.
-    chain.loose_keys.push(@waiting.leave(id) else never)
-    @decide(id, edit chain)
+    @retry(id, edit chain)
   }
 
   chain.changes.displaced.sort()
@@ -133,19 +133,75 @@ fn Arbiter.call_lines(self, edit chain: Chain<K>) {
   chain.loose_keys.clear()
 }
 
-// Takes an entry that holds nothing and is in no line, and either gives it all of its keys or puts
-// it in a line.
-fn Arbiter.decide(edit self, id: Id, edit chain: Chain<K>) {
-  proved require id == chain.latest and @is_mid_chain(chain) and @is_undecided(chain)
-  proved require every key: K { @holder(key) != id }
+// Gives an entry that's been called all of its keys, or has it wait in a crowd.
+//
+// The crowd's shared keys are the ones that have turned the entry away. So entries that keep being
+// turned away by the same keys end up together, and only the strongest of them is tried.
+fn Arbiter.retry(edit self, id: Id, edit chain: Chain<K>) {
+  proved require @is_mid_chain(chain) and @is_decided(chain, chain.latest)
+  proved require chain.loose_keys.is_empty() and chain.called.first() == id
   claim @is_mid_chain(chain) and @is_decided(chain, id)
   claim @has_same_entries(old self)
   claim chain.latest == id and identical(chain.before, (old chain).before)
 
-  if @wanted[id].find_next(key => is_held_against(@holders, key, id)) is some(key) {
-    @waiting.join(id, key)
-    return
+  chain.called.remove(id)
+  chain.latest = proof_only(id)
+  var shared = @waiting.shared_keys(id) else []
+  awaited = @waiting.leave(id) else never
+
+  // If this entry doesn't take the key that it was waiting for, the next in line has a turn.
+  chain.loose_keys.push(awaited)
+  key = @blocked_key(id, shared) else return @activate(id, edit chain)
+
+  // A crowd takes time to set up, which is wasted if there's nobody left to follow this entry.
+  if @waiting.first(awaited) is none { return @waiting.join(id, key) }
+
+  // The last of a crowd starts over. Otherwise a key that only it needs would keep it out of every
+  // other crowd.
+  if not @waiting.has_crowd(shared) { shared = [awaited] }
+  shared.push_unique(key)
+  @wait_in_crowd(id, shared, key, edit chain)
+}
+
+fn Arbiter.wait_in_crowd(edit self, id: Id, shared: List<K>, key: K, edit chain: Chain<K>) {
+  proved require id == chain.latest and @is_mid_chain(chain) and @is_undecided(chain)
+  proved require every other: K { @holder(other) != id }
+  proved require every other in shared { @wants(id, other) }
+  proved require shared.has(key) and @stronger_holder(key, id) is not none
+  claim @is_mid_chain(chain) and @is_decided(chain, id)
+  claim identical(@wanted, old @wanted)
+  claim identical(chain, Chain { ..old chain, loose_keys: chain.loose_keys })
+
+  // If the crowd leaves a line that it was called from, whoever is now first there needs a turn.
+  if @waiting.join_crowd(id, shared, key) is some(left) { chain.loose_keys.push(left) }
+}
+
+// Returns one of an entry's keys that a stronger entry holds, and one of `preferred` if it can.
+fn Arbiter.blocked_key(edit self, id: Id, preferred: [K]) -> K? {
+  proved require @wanted.has(id) and every key in preferred { @wants(id, key) }
+  claim identical(self, Arbiter { ..old self, wanted: @wanted }) and @has_same_entries(old self)
+  claim match result {
+    some(key) => @wants(id, key) and @stronger_holder(key, id) is not none
+    none => every key: K {
+      if @wants(id, key) { @stronger_holder(key, id) is none }
+    }
   }
+
+  if preferred.first_where(key => is_held_against(@holders, key, id)) is some(key) { return key }
+  @wanted[id].find_next(key => is_held_against(@holders, key, id))
+}
+
+// Gives an entry all of its keys, and displaces their weaker holders.
+fn Arbiter.activate(edit self, id: Id, edit chain: Chain<K>) {
+  proved require id == chain.latest and @is_mid_chain(chain) and @is_undecided(chain)
+  proved require every key: K { @holder(key) != id }
+  proved require every key: K {
+    if @wants(id, key) { @stronger_holder(key, id) is none }
+  }
+
+  claim @is_mid_chain(chain) and @is_decided(chain, id)
+  claim @has_same_entries(old self)
+  claim chain.latest == id and identical(chain.before, (old chain).before)
 
   for at, key in @wanted[id].keys {
     invariant @is_mid_chain(chain) and @is_undecided(chain)

@@ -26,6 +26,7 @@ pub spec fn Arbiter.differs_by(self, before: Arbiter<K>, changes: Changes) -> Bo
 }
 
 // Only an active entry holds a key, and only a weaker one stands in the key's line. Both want it.
+// Each member of a crowd wants all of its shared keys.
 spec fn Arbiter.is_orderly(self) -> Bool {
   (every key: K {
     if @holder(key) is some(id) { @wants(id, key) and not @waiting.has(id) }
@@ -33,6 +34,11 @@ spec fn Arbiter.is_orderly(self) -> Bool {
     and every id: Id {
       if @waiting.key_of(id) is some(key) {
         @wants(id, key) and if @holder(key) is some(holder) { holder < id }
+      }
+    }
+    and every id: Id {
+      if @waiting.shared_keys(id) is some(shared) {
+        every key in shared { @wants(id, key) }
       }
     }
 }

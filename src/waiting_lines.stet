@@ -12,7 +12,7 @@ pub type WaitingLines<K: Key + Copy + Owned> { lines: Map<K, RankQueue>, awaited
   }
 
 // The key whose line an entry stands in.
-pub spec fn WaitingLines.key_of(self, id: Id) -> K? { try @awaited.get(id) }
+pub fn WaitingLines.key_of(self, id: Id) -> K? { try @awaited.get(id) }
 
 pub fn WaitingLines.new() -> WaitingLines<K> {
   claim every id: Id { result.key_of(id) is none }

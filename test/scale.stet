@@ -7,7 +7,7 @@
 //
 // To try another size, build this file and pass the number of entries.
 
-import multikey { Id, MultiKeyMap }
+import multikey { Changes, Id, MultiKeyMap }
 import random
 import unix { Process }
 
@@ -45,6 +45,13 @@ fn main() {
   run("one long chain", size, long_chain)
   run("one crowded key", size, crowded_key)
   run("a crowd that's blocked elsewhere", size, blocked_elsewhere)
+  for key_count in [2, 5] {
+    run("a crowd whose {key_count} keys are held by turns", size, (trial, count) => {
+      held_by_turns(trial, count, key_count)
+    })
+  }
+
+  run("the same, with keys of their own", size, held_by_turns_with_own_keys)
   run("one entry with many keys", size, wide_entry)
   run("many keys that come free in turn", size, keys_freed_in_turn)
   run("random turnover", size, turnover)
@@ -88,6 +95,41 @@ fn blocked_elsewhere(trial: Trial, size: Int) {
   for _ in 0..size {
     trial.check(map.remove(visitor)?.changes.activated == [])
     visitor = map.add([0], 1, ()).id
+  }
+}
+
+// Stronger entries hold keys 0 to key_count by turns, so that one of those is always held.
+type Turns { key_count: Int, key: Int = 0, holder: Id }
+
+fn Turns.start(edit map: Bookings, key_count: Int) -> Turns {
+  Turns { key_count, holder: map.add([0], 1, ()).id }
+}
+
+fn Turns.take_next(edit self, trial: Trial, edit map: Bookings) {
+  @key = (@key + 1) % @key_count
+  previous = replace(edit @holder, map.add([@key], 1, ()).id)
+  trial.check(map.remove(previous)?.changes == Changes {})
+}
+
+// Everyone wants all of the keys that are held by turns, so none of them ever changes.
+fn held_by_turns(trial: Trial, size: Int, key_count: Int) {
+  var map = Bookings.new(), turns = Turns.start(edit map, key_count)
+  keys = List.filled_by(key_count, key => key)
+  for _ in 0..size { trial.check(not map.is_active(map.add(keys, 0, ()).id)) }
+  for _ in 0..size { turns.take_next(trial, edit map) }
+}
+
+// Each entry also wants a key of its own, which it waits for first. They arrive between turns, and
+// name the other keys in any order.
+fn held_by_turns_with_own_keys(trial: Trial, size: Int) {
+  var map = Bookings.new(), turns = Turns.start(edit map, 3), rng = random.new(1)
+  var keys: List<Int> = [0, 1, 2]
+  for own_key in 3..size {
+    rng.shuffle(edit keys)
+    holder = map.add([own_key], 1, ()).id
+    _ = map.add([own_key, keys[0], keys[1], keys[2]], -rng.below(100), ())
+    trial.check(map.remove(holder)?.changes == Changes {})
+    turns.take_next(trial, edit map)
   }
 }
 

@@ -1,4 +1,4 @@
-import multikey { Blocker, Changes, MultiKeyMap }
+import multikey { Blocker, Changes, Id, MultiKeyMap }
 
 fn new_map() -> MultiKeyMap<Text, Text> { MultiKeyMap.new() }
 
@@ -91,6 +91,43 @@ test "a free key passes over an entry that's blocked elsewhere" {
   _ = map.add(["room"], 1, "yoga")
   _ = map.remove(exam)
   expect map.get("room") == "yoga"
+}
+
+// Replaces a strong entry with one that holds other keys, which shouldn't let anyone return.
+fn hand_over(edit map: MultiKeyMap<Text, Text>, edit holder: Id, keys: [Text]) {
+  previous = replace(edit holder, map.add(keys, 9, "visit").id)
+  expect map.remove(previous)?.changes == Changes {}
+}
+
+test "entries whose keys were held by turns still return in order" {
+  var map = new_map()
+  var holder = map.add(["room"], 9, "visit").id
+  talks = [3, 2, 1].map(priority => map.add(["room", "projector"], priority, "talk").id)
+  for key in ["projector", "room", "projector"] { hand_over(edit map, edit holder, [key]) }
+  for talk in talks {
+    expect map.remove(holder)?.changes == Changes { activated: [talk] }
+    holder = talk
+  }
+}
+
+test "a free key goes to the next in line when the crowd ahead of it is led away" {
+  // The weak entries are turned away by a, b and c, and the strong ones by just a and b.
+  var map = new_map()
+  var holder = map.add(["a"], 9, "visit").id
+  for _ in 0..5 { _ = map.add(["a", "b", "c"], 2, "weak") }
+  for key in ["b", "c", "a"] { hand_over(edit map, edit holder, [key]) }
+  for _ in 0..5 { _ = map.add(["a", "b", "c"], 5, "strong") }
+  hand_over(edit map, edit holder, ["b"])
+
+  // This leaves the strong crowd waiting for a, and the weak one for b, with one entry behind it.
+  _ = map.add(["a", "p"], 9, "has a")
+  _ = map.add(["b", "q"], 3, "has b")
+  _ = map.remove(holder)
+  _ = map.add(["b"], 1, "last")
+
+  // Both keys come free, and c turns away the strong entries, which join the weak crowd.
+  _ = map.add(["c", "p", "q"], 10, "has c")
+  expect map.get("b") == "last"
 }
 
 test "a removed entry is gone for good, even if it was waiting" {

@@ -171,6 +171,23 @@ test "so does every map of three entries and three keys, emptied from any entry 
   for offset in 0..3 { pair.remove(copy pair.issued[(start + offset) % 3]) }
 }
 
+// Waiting entries form crowds only when they're turned away again and again, which is rare above.
+test "so does a run in which a few keys are held by turns" {
+  var rng = random.new(each(1, 2))
+  var pair = int_pair(5), holders = Deque<Id>()
+  for _ in 0..120 {
+    pair.add([rng.below(3)], 3 + rng.below(3))
+    holders.push_back(copy pair.issued[pair.issued.size - 1])
+    if holders.size > 1 and holders.pop_front() is some(oldest) { pair.remove(oldest) }
+
+    if rng.below(30) < pair.entries.size {
+      pair.remove(copy pair.entries[rng.below(pair.entries.size)].id)
+    } else {
+      pair.add(List.filled_by(4, _ => rng.below(pair.key_count)), rng.below(5))
+    }
+  }
+}
+
 // Generated steps make small maps, whose chains are short.
 test "so does a long run on a crowded map" {
   var rng = random.new(each(1, 2, 3))
