@@ -140,6 +140,9 @@ fn Arbiter.call_lines(self, edit chain: Chain<K>) {
 fn Arbiter.retry(edit self, id: Id, edit chain: Chain<K>) {
   proved require @is_mid_chain(chain) and @is_decided(chain, chain.latest)
   proved require chain.loose_keys.is_empty() and chain.called.first() == id
+
+  // A chain tries only the entries that want a key which it has freed, and none of them twice.
+  proved require @is_reached(chain, id) and chain.latest < id
   claim @is_mid_chain(chain) and @is_decided(chain, id)
   claim @has_same_entries(old self)
   claim chain.latest == id and identical(chain.before, (old chain).before)
