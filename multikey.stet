@@ -59,7 +59,14 @@ pub fn MultiKeyMap.add(edit self, keys: [K], priority: Int, take value: V) -> Ad
   id = entry_id.make_id(priority, @next_serial)
   @next_serial += 1
   @values[id] = value
-  Added { id, changes: @arbiter.add(id, Set.of(keys).into_list()) }
+  Added { id, changes: @arbiter.add(id, without_repeats(keys)) }
+}
+
+fn without_repeats<K: Key + Copy>(keys: [K]) -> List<K> {
+  claim every key: K { result.has(key) == keys.has(key) }
+  claim is_in_order_of_mention(result, keys)
+
+  Set.of(keys).into_list()
 }
 
 // Removes an entry, active or waiting. Returns none if it isn't in the map.

@@ -1,39 +1,52 @@
 // The rules of SPEC.md, stated with the calls that a user has, and proved for any map that those
 // calls can make. This file is only here for its proofs, and the package's users can't import it.
+// proofs/types.stet chooses the types that it's proved for, so cite each new rule there.
 
 import ./multikey { Id, MultiKeyMap }
-
-type AnyMap = MultiKeyMap<Int, Int>
 
 // An id's serial is the number of entries that were added before it.
 spec fn outranks(a: Id, b: Id) -> Bool {
   a.priority() > b.priority() or (a.priority() == b.priority() and a.serial < b.serial)
 }
 
-spec fn clashes(map: AnyMap, a: Id, b: Id) -> Bool {
-  any key: Int { map.needs(a, key) and map.needs(b, key) }
+spec fn clashes<K: Key + Copy + Owned, V: Owned>(map: MultiKeyMap<K, V>, a: Id, b: Id) -> Bool {
+  any key: K { map.needs(a, key) and map.needs(b, key) }
 }
 
 // The package's other claims compare ids with `<`.
 pub proof fn ids_sort_by_priority_and_then_age(a: Id, b: Id) { claim (a < b) == outranks(a, b) }
 
-pub proof fn no_key_has_two_active_holders(map: AnyMap, a: Id, b: Id) {
+pub proof fn no_key_has_two_active_holders<K: Key + Copy + Owned, V: Owned>(
+  map: MultiKeyMap<K, V>,
+  a: Id,
+  b: Id,
+) {
   require a != b, map.is_active(a), map.is_active(b)
   claim not clashes(map, a, b)
 }
 
-pub proof fn an_entry_holds_all_of_its_keys_or_none(map: AnyMap, id: Id, key: Int) {
+pub proof fn an_entry_holds_all_of_its_keys_or_none<K: Key + Copy + Owned, V: Owned>(
+  map: MultiKeyMap<K, V>,
+  id: Id,
+  key: K,
+) {
   claim (map.holder(key) == id) == (map.is_active(id) and map.needs(id, key))
 }
 
-pub proof fn a_key_finds_its_holders_value(map: AnyMap, key: Int) {
+pub proof fn a_key_finds_its_holders_value<K: Key + Copy + Owned, V: Owned>(
+  map: MultiKeyMap<K, V>,
+  key: K,
+) {
   claim match map.holder(key) {
-    some(id) => map.has(id) and map.get(key) == map.value_of(id)
+    some(id) => map.has(id) and identical(map.get(key), map.value_of(id))
     none => map.get(key) is none
   }
 }
 
-pub proof fn a_waiting_entry_is_blocked_by_a_stronger_one(map: AnyMap, id: Id) {
+pub proof fn a_waiting_entry_is_blocked_by_a_stronger_one<K: Key + Copy + Owned, V: Owned>(
+  map: MultiKeyMap<K, V>,
+  id: Id,
+) {
   require map.has(id), not map.is_active(id)
   claim any other: Id {
     map.is_active(other) and outranks(other, id) and clashes(map, other, id)
@@ -41,27 +54,37 @@ pub proof fn a_waiting_entry_is_blocked_by_a_stronger_one(map: AnyMap, id: Id) {
 }
 
 // Takes the entries in the given order, and skips each that clashes with one already taken.
-spec fn taken_in_turn(map: AnyMap, order: [Id]) -> [Id] {
+spec fn taken_in_turn<K: Key + Copy + Owned, V: Owned>(
+  map: MultiKeyMap<K, V>,
+  order: [Id],
+) -> [Id] {
   id = order.last() else return []
   taken = taken_in_turn(map, order[..order.size - 1])
   if any other in taken { clashes(map, other, id) } { taken } else { taken + [id] }
 }
 
 // Whether `order` is all of the map's entries, by priority and then age.
-spec fn is_ranking(map: AnyMap, order: [Id]) -> Bool {
+spec fn is_ranking<K: Key + Copy + Owned, V: Owned>(map: MultiKeyMap<K, V>, order: [Id]) -> Bool {
   (every id: Id { order.has(id) == map.has(id) }) and every j in 0..order.size {
     every i in 0..j { outranks(order[i], order[j]) }
   }
 }
 
-pub proof fn the_active_entries_are_those_taken_in_turn(map: AnyMap, order: [Id]) {
+pub proof fn the_active_entries_are_those_taken_in_turn<K: Key + Copy + Owned, V: Owned>(
+  map: MultiKeyMap<K, V>,
+  order: [Id],
+) {
   require is_ranking(map, order)
   claim every id: Id { map.is_active(id) == taken_in_turn(map, order).has(id) }
 
   agrees_up_to(map, order, order.size)
 }
 
-proof fn agrees_up_to(map: AnyMap, order: [Id], count: Int) {
+proof fn agrees_up_to<K: Key + Copy + Owned, V: Owned>(
+  map: MultiKeyMap<K, V>,
+  order: [Id],
+  count: Int,
+) {
   require is_ranking(map, order), 0 <= count <= order.size
   claim every id: Id {
     taken_in_turn(map, order[..count]).has(id) == (map.is_active(id) and order[..count].has(id))
@@ -76,28 +99,45 @@ proof fn agrees_up_to(map: AnyMap, order: [Id], count: Int) {
 }
 
 // So there's always such an order, and a user can get it.
-pub proof fn ids_are_the_ranking(map: AnyMap) { claim is_ranking(map, map.ids()) }
+pub proof fn ids_are_the_ranking<K: Key + Copy + Owned, V: Owned>(map: MultiKeyMap<K, V>) {
+  claim is_ranking(map, map.ids())
+}
 
-pub proof fn size_counts_each_entry_once(map: AnyMap) { claim map.size() == map.ids().size }
+pub proof fn size_counts_each_entry_once<K: Key + Copy + Owned, V: Owned>(map: MultiKeyMap<K, V>) {
+  claim map.size() == map.ids().size
+}
 
 // A claim on `value_of` can't say what a caller's edit does, so this makes one.
-pub fn edit_by_id(edit map: AnyMap, id: Id, value: Int) {
-  claim if map.has(id) { map.value_of(id) == value }
+pub fn edit_by_id<K: Key + Copy + Owned, V: Owned>(
+  edit map: MultiKeyMap<K, V>,
+  id: Id,
+  take value: V,
+) {
+  claim if map.has(id) { identical(map.value_of(id), some(old value)) }
   claim is_same_but_for_a_value(map, old map, id)
 
   if edit map.value_of(id) is some(place) { place = value }
 }
 
-pub fn edit_by_key(edit map: AnyMap, key: Int, value: Int) {
+pub fn edit_by_key<K: Key + Copy + Owned, V: Owned>(
+  edit map: MultiKeyMap<K, V>,
+  key: K,
+  take value: V,
+) {
   claim match (old map).holder(key) {
-    some(id) => map.value_of(id) == value and is_same_but_for_a_value(map, old map, id)
+    some(id) =>
+      identical(map.value_of(id), some(old value)) and is_same_but_for_a_value(map, old map, id)
     none => identical(map, old map)
   }
 
   if edit map.get(key) is some(place) { place = value }
 }
 
-spec fn is_same_but_for_a_value(map: AnyMap, before: AnyMap, edited: Id) -> Bool {
+spec fn is_same_but_for_a_value<K: Key + Copy + Owned, V: Owned>(
+  map: MultiKeyMap<K, V>,
+  before: MultiKeyMap<K, V>,
+  edited: Id,
+) -> Bool {
   every id: Id {
     map.keys_of(id) == before.keys_of(id)
       and map.is_active(id) == before.is_active(id)
