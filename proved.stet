@@ -51,6 +51,12 @@ pub proof fn a_waiting_entry_is_blocked_by_a_stronger_one<K: Key + Copy + Owned,
   claim any other: Id {
     map.is_active(other) and outranks(other, id) and clashes(map, other, id)
   }
+
+  // Its first blocker is one.
+  if map.blockers(id) is some(found) {
+    prove found.has(found[0]) and map.is_active(found[0].holder)
+    prove map.needs(found[0].holder, found[0].key) and clashes(map, found[0].holder, id)
+  }
 }
 
 // Takes the entries in the given order, and skips each that clashes with one already taken.

@@ -18,6 +18,7 @@ unique type Ticket { owners: List<Text>, price: F64 }
 
 fn main() {
   use_everything<Int, Int>(0, () => 0)
+  use_everything<u8, ()>(0, () => ())
   use_everything<Text, Text>("room", () => "talk")
   use_everything<(Text, Int), List<u8>>(("room", 9), () => [])
   use_everything<Slot, Ticket>(Slot { resource: :projector, hour: 9 }, () => Ticket {

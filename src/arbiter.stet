@@ -141,7 +141,7 @@ fn Arbiter.retry(edit self, id: Id, edit chain: Chain<K>) {
   proved require @is_mid_chain(chain) and @is_decided(chain, chain.latest)
   proved require chain.loose_keys.is_empty() and chain.called.first() == id
 
-  // A chain tries only the entries that want a key which it has freed, and none of them twice.
+  // A chain tries only the entries that were waiting for a key which it has freed, once each.
   proved require @is_reached(chain, id) and chain.latest < id
   claim @is_mid_chain(chain) and @is_decided(chain, id)
   claim @has_same_entries(old self)
@@ -161,7 +161,7 @@ fn Arbiter.retry(edit self, id: Id, edit chain: Chain<K>) {
 
   // The last of a crowd starts over. Otherwise a key that only it needs would keep it out of every
   // other crowd.
-  if not @waiting.has_crowd(shared) { shared = [awaited] }
+  if @waiting.leader_of(shared) is none { shared = [awaited] }
   shared.push_unique(key)
   @wait_in_crowd(id, shared, key, edit chain)
 }
@@ -206,21 +206,39 @@ fn Arbiter.activate(edit self, id: Id, edit chain: Chain<K>) {
   claim @has_same_entries(old self)
   claim chain.latest == id and identical(chain.before, (old chain).before)
 
-  for at, key in @wanted[id].keys {
+  for at in 0..@wanted[id].keys.size {
     invariant @is_mid_chain(chain) and @is_undecided(chain)
+    invariant identical(@wanted, old @wanted)
+    invariant chain.latest == id and identical(chain.before, (old chain).before)
     invariant every other in @wanted[id].keys { @stronger_holder(other, id) is none }
     invariant every taken in @wanted[id].keys[..at] { @holder(taken) == id }
 
-    if @holder(key) is some(weaker) and id < weaker {
-      release(edit @holders, @wanted[weaker].keys, edit chain.loose_keys)
-      @waiting.join(weaker, key)
-      chain.changes.displaced.push(weaker)
-    }
-
-    @holders[key] = id
+    @take_key(id, @wanted[id].keys[at], edit chain)
   }
 
   chain.changes.activated.push(id)
+}
+
+fn Arbiter.take_key(edit self, id: Id, key: K, edit chain: Chain<K>) {
+  proved require id == chain.latest and @is_mid_chain(chain) and @is_undecided(chain)
+  proved require @wants(id, key) and @stronger_holder(key, id) is none
+  claim @is_mid_chain(chain) and @is_undecided(chain)
+  claim @holder(key) == id and identical(@wanted, old @wanted)
+  claim every other: K {
+    other == key
+      or @holder(other) == (old self).holder(other)
+      or (@holder(other) is none and (old self).holder(other) != id)
+  }
+
+  claim chain.latest == id and identical(chain.before, (old chain).before)
+
+  if @holder(key) is some(weaker) and id < weaker {
+    release(edit @holders, @wanted[weaker].keys, edit chain.loose_keys)
+    @waiting.join(weaker, key)
+    chain.changes.displaced.push(weaker)
+  }
+
+  @holders[key] = id
 }
 
 fn release<K: Key + Copy + Owned>(edit holders: Map<K, Id>, keys: [K], edit loose_keys: List<K>) {

@@ -63,7 +63,6 @@ spec fn Arbiter.is_mid_chain(self, chain: Chain<K>) -> Bool {
     and chain.changes.displaced.all_distinct(id => id)
     and is_ranked(chain.changes.activated)
     and @is_final_so_far(chain)
-    and @knows_first_holders(chain)
     and @has_called_rightly(chain)
     and @has_called_all(chain.called, chain.loose_keys)
 }
@@ -85,43 +84,33 @@ spec fn Arbiter.is_final_so_far(self, chain: Chain<K>) -> Bool {
   (every id in chain.changes.activated { id <= chain.latest }) and every id: Id {
     if @waiting.key_of(id) is some(key) {
       match @holder(key) {
-        some(holder) => holder <= chain.latest or not chain.before.is_active(id)
-        none => chain.latest < id and not chain.before.is_active(id)
+        some(holder) => holder <= chain.latest or chain.was_waiting(id, key)
+        none => chain.latest < id and chain.was_waiting(id, key)
       }
     }
   }
 }
 
-// Whether an entry wants a key whose holder the chain has removed or displaced.
+// Whether an entry was waiting for this key when the chain began, and an active entry held it.
+spec fn Chain.was_waiting(self, id: Id, key: K) -> Bool {
+  @before.waiting.key_of(id) == key
+    and not @before.is_active(id)
+    and @before.holder(key) is some(holder)
+    and @before.is_active(holder)
+}
+
+// Whether the chain has removed or displaced the holder of the key that an entry was waiting for.
 spec fn Arbiter.is_reached(self, chain: Chain<K>, id: Id) -> Bool {
-  any key: K {
-    @wants(id, key) and was_held(chain, key) and @holder(key) != chain.before.holder(key)
-  }
+  chain.before.waiting.key_of(id) is some(key)
+    and chain.was_waiting(id, key)
+    and @holder(key) != chain.before.holder(key)
 }
 
-spec fn was_held<K: Key + Copy + Owned>(chain: Chain<K>, key: K) -> Bool {
-  chain.before.holder(key) is some(holder) and chain.before.is_active(holder)
-}
-
-// A key was held when the chain began, if the chain could still free it or anyone's waiting for it.
-spec fn Arbiter.knows_first_holders(self, chain: Chain<K>) -> Bool {
-  (every key: K {
-    if @holder(key) is some(holder) and chain.latest < holder { was_held(chain, key) }
-  })
-    and every id: Id {
-      if @waiting.key_of(id) is some(key) and @holder(key) is none { was_held(chain, key) }
-    }
-}
-
-// Each entry that's been called is still ahead, has been waiting since before the chain began, and
-// wants a key that the chain has freed.
+// Each entry that's been called is still ahead, and was waiting for a key that the chain has freed.
 spec fn Arbiter.has_called_rightly(self, chain: Chain<K>) -> Bool {
   every id: Id {
     if chain.called.has(id) {
-      @waiting.has(id)
-        and chain.latest < id
-        and not chain.before.is_active(id)
-        and @is_reached(chain, id)
+      @waiting.has(id) and chain.latest < id and @is_reached(chain, id)
     }
   }
 }

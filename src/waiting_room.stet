@@ -21,6 +21,7 @@ pub type WaitingRoom<K: Key + Copy + Owned> {
 
 // The key that an entry is waiting for, whether it's in the line itself or behind a leader.
 pub spec fn WaitingRoom.key_of(self, id: Id) -> K? {
+  opaque
   shared = @crowds.key_of(id) else return @lines.key_of(id)
   @lines.key_of(try @crowds.first(shared))
 }
@@ -40,7 +41,7 @@ pub fn WaitingRoom.has(self, id: Id) -> Bool {
 // Returns the shared keys of an entry's crowd, if it's in one.
 pub fn WaitingRoom.shared_keys(self, id: Id) -> List<K>? { @crowds.key_of(id) }
 
-pub fn WaitingRoom.has_crowd(self, shared: List<K>) -> Bool { @crowds.first(shared) is not none }
+pub fn WaitingRoom.leader_of(self, shared: List<K>) -> Id? { @crowds.first(shared) }
 
 // Returns the strongest entry that's waiting for a key.
 pub fn WaitingRoom.first(self, key: K) -> Id? {
@@ -71,17 +72,19 @@ pub fn WaitingRoom.join_crowd(edit self, id: Id, shared: List<K>, key: K) -> K? 
     other == id or @shared_keys(other) == (old self).shared_keys(other)
   }
 
-  claim @key_of(id) == key or any leader: Id {
-    leader < id
-      and (old self).shared_keys(leader) == shared
-      and @key_of(id) == (old self).key_of(leader)
-  }
+  claim @key_of(id) is some(awaited) and shared.has(awaited)
+  claim @key_of(id) == key
+    or ((old self).leader_of(shared) is some(leader)
+      and leader < id
+      and @key_of(id) == (old self).key_of(leader))
 
   claim every other: Id {
     other == id
       or @key_of(other) == (old self).key_of(other)
       or (id < other
-        and @shared_keys(other) == shared
+        and (old self).key_of(other) is not none
+        and (old self).shared_keys(other) is some(keys)
+        and keys.has(key)
         and @key_of(other) == key
         and result == (old self).key_of(other))
   }

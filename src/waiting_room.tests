@@ -24,7 +24,7 @@ test "the next in a crowd takes its leader's place in line, at its own rank" {
     expect waiting.leave(id) == "room" and not waiting.has(id)
   }
 
-  expect waiting.first("room") is none and not waiting.has_crowd(both)
+  expect waiting.first("room") is none and waiting.leader_of(both) is none
 }
 
 test "an entry can leave from behind its leader" {
