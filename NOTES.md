@@ -17,9 +17,10 @@ SPEC.md leaves these open. Each says what the package does today.
 5. A change reports exactly the entries that it activated or displaced, once each and strongest first.
 6. An entry stays in the map, with its keys and its value, until it's removed.
 7. A change follows only its own chain, however many other entries there are. The last open question has the cases that are known to fall short.
+8. A key that an entry names twice counts once. `keys_of` and `blockers` give keys in the order in which they were first named.
+9. A program that adds the package can be released, whatever its keys and values are.
 
 ## Other rules
-- A key that an entry names twice counts once. `keys_of` and `blockers` give keys in the order in which they were first named.
 - A priority can be any Int, including a negative one.
 - `value_of`, `keys_of` and `blockers` return none for an entry that has been removed, and `is_active` returns false.
 - An id prints as `#` and its `serial`, which is the number of entries that were added to its map before it. Ids sort strongest first.

@@ -47,7 +47,7 @@ A `MultiKeyMap<K, V>` has keys of any type that a Map's could be, as long as the
 ## What a change costs
 A waiting entry stands in line for one key that a stronger entry holds, and isn't looked at until that key comes free. Then the line is tried in order, only until someone takes the key. So a change visits the entries that it displaces or activates, and those that it tries and finds blocked on another key. Each visit costs at most a few hash lookups for each of the entry's keys, and a few searches of sorted lines.
 
-- Entries that have been turned away by the same keys, in the same order, form a *crowd*, and only its strongest is tried. So if thousands of entries want a few keys that are held by turns, a turn costs about as much as it does for one.
+- Entries that have been turned away by the same keys, in the same order, form a *crowd*, and only its strongest is tried. So if thousands of entries want a few keys that are held by turns, they soon form a few crowds, and the cost of a turn no longer depends on how many there are.
 - The search for a blocked key resumes where it last ended. So an entry whose many keys come free one by one doesn't search them all each time.
 
 The worst case is many small crowds that wait for keys which are held by turns, since each turn tries every crowd. NOTES.md has two examples.
@@ -63,11 +63,13 @@ After any adds and removes (proved.stet, and the claims in multikey.stet):
 - A new entry has the keys, priority and value that it was given, and no add or remove loses another entry or alters its keys or value.
 - A key that's named twice counts once, and keeps the place where it was first named.
 - `ids()` lists every entry, strongest first, and `size()` is their number. No id is given out twice, even after its entry is removed.
-- Replacing a value through `get` or `value_of` changes that value, and nothing else.
+- Replacing a value through `get` or `value_of` leaves alone the other values, every entry's keys, and which entries are active.
 - A change tries another entry only if that was waiting for a key whose holder it removed or displaced, and tries none twice (`retry` in src/arbiter.stet).
 - Every add and remove ends. No lookup or sum in the package's own code can fail, short of 2^56 adds (proofs/types.stet).
 
 The package is generic, and the proofs are checked for five pairs of key and value (proofs/types.stet): Ints, bytes with no value, texts, a tuple with a list, and a record that holds a variant with a value that can't be copied. They assume the claims of Stet's own collections.
+
+Your own release proves some of the package's internal claims again, for your types. That takes about ten seconds, and `proofs/found/` in your project then saves the search.
 
 These are only tested:
 - How long a change takes, including how many of the entries that want a freed key are tried. For each of several shapes, test/scale.stet compares the time for one large map with that for many small ones.

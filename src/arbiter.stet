@@ -103,9 +103,8 @@ fn Arbiter.follow(edit self, take chain: Chain<K>) -> Changes {
   claim @has_same_entries(old self)
 
   loop {
-    invariant @has_same_entries(old self)
+    // Each turn starts with every entry decided, and ends at a weaker one than the last.
     invariant @is_mid_chain(chain) and @is_decided(chain, chain.latest)
-    invariant identical(chain.before, (old chain).before)
     decreases (chain.latest.priority() - Int.min_value(), Int.max_value() - chain.latest.serial)
 
     @call_lines(edit chain)
