@@ -54,3 +54,20 @@ fn main() {
 }
 PROGRAM
 release_and_check
+
+echo "A program that has only one key so far"
+cat > src/main.stet <<'PROGRAM'
+import local/multikey { MultiKeyMap }
+
+type Resource = projector
+
+fn main() {
+  var bookings = MultiKeyMap<Resource, Text>.new()
+  _ = bookings.add([:projector], 1, "film")
+  talk = bookings.add([:projector], 2, "talk").id
+  Console.print(bookings.get(:projector) else "free")  // talk
+  _ = bookings.remove(talk)
+  Console.print(bookings.get(:projector) else "free")  // film
+}
+PROGRAM
+release_and_check
