@@ -1,8 +1,8 @@
 #!/bin/sh
 # Releases programs that add the package, as its users do, and checks what they print.
 #
-# The package's own checks can't stand in for this. A user's release proves some of the package's
-# claims again, for that program's types, and applies different rules to its guards.
+# The package's own checks can't stand in for this, since a user's release has its own types, and
+# applies different rules to the package's claims, guards and loops.
 set -eu
 
 package=$PWD
@@ -21,6 +21,13 @@ release_and_check() {
   stet release
   out/main > ../printed
   diff ../expected ../printed
+
+  # A proof that's found for these types may not be for the next user's, so none may be needed.
+  if ! grep -q '^claims: .* not proved here, because they all belong to packages' out/main.report
+  then
+    echo "The release had to prove the package's claims. Has a pub fn got a proved require?"
+    exit 1
+  fi
 }
 
 echo "README.md's example"
