@@ -64,12 +64,12 @@ After any adds and removes (proved.stet, and the claims in multikey.stet):
 - A key that's named twice counts once, and keeps the place where it was first named.
 - `ids()` lists every entry, strongest first, and `size()` is their number. No id is given out twice, even after its entry is removed.
 - Replacing a value through `get` or `value_of` leaves alone the other values, every entry's keys, and which entries are active.
-- A change tries another entry only if that was waiting for a key whose holder it removed or displaced, and tries none twice (`retry` in src/arbiter.stet).
+- A change tries another entry only if that was waiting for a key whose holder it removed or displaced, and tries none twice (`retry` in arbiter.stet).
 - Every add and remove ends. No lookup or sum in the package's own code can fail, short of 2^56 adds (proofs/types.stet).
 
 The package is generic, and the proofs are checked for five pairs of key and value (proofs/types.stet): Ints, bytes with no value, texts, a tuple with a list, and a record that holds a variant with a value that can't be copied. They assume the claims of Stet's own collections.
 
-Your own release proves some of the package's internal claims again, for your types. That takes about ten seconds, and `proofs/found/` in your project then saves the search.
+Your own release doesn't prove them again, unless a claim of yours relies on them. `stet prove deps` does.
 
 These are only tested:
 - How long a change takes, including how many of the entries that want a freed key are tried. For each of several shapes, test/scale.stet compares the time for one large map with that for many small ones.

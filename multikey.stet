@@ -5,8 +5,8 @@
 
 pub module
 
-import ./src/arbiter as arbitration { Arbiter }
-import ./src/id as entry_id { is_ranked }
+import ./arbiter as arbitration { Arbiter }
+import ./id as entry_id { is_ranked }
 
 // Names an entry of the map that returned it, and is never reused by that map. Ids sort strongest
 // first, and `id.priority()` is the entry's priority.

@@ -32,7 +32,7 @@ pub fn WaitingLines.first(self, key: K) -> Id? {
   (try @lines.get(key)).first()
 }
 
-pub fn WaitingLines.join(edit self, id: Id, key: K) {
+internal fn WaitingLines.join(edit self, id: Id, key: K) {
   proved require not @has(id)
   claim @key_of(id) == key
   claim every other: Id { other == id or @key_of(other) == (old self).key_of(other) }

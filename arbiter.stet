@@ -65,7 +65,7 @@ pub fn Arbiter.keys_of(self, id: Id) -> [K]? { (try @wanted.get(id)).keys[..] }
 pub fn Arbiter.is_active(self, id: Id) -> Bool { @wanted.has(id) and not @waiting.has(id) }
 
 // Adds an entry under an id that isn't in use.
-pub fn Arbiter.add(edit self, id: Id, take keys: List<K>) -> Changes {
+internal fn Arbiter.add(edit self, id: Id, take keys: List<K>) -> Changes {
   proved require @is_settled() and @keys_of(id) is none
   claim @is_settled() and @differs_by(old self, result)
   claim @keys_of(id) == old keys
@@ -81,7 +81,7 @@ pub fn Arbiter.add(edit self, id: Id, take keys: List<K>) -> Changes {
   @follow(chain)
 }
 
-pub fn Arbiter.remove(edit self, id: Id) -> Changes {
+internal fn Arbiter.remove(edit self, id: Id) -> Changes {
   proved require @is_settled() and @keys_of(id) is not none
   claim @is_settled() and @differs_by(old self, result)
   claim @keys_of(id) is none

@@ -54,7 +54,7 @@ pub fn WaitingRoom.first(self, key: K) -> Id? {
 }
 
 // Has an entry wait for a key by itself.
-pub fn WaitingRoom.join(edit self, id: Id, key: K) {
+internal fn WaitingRoom.join(edit self, id: Id, key: K) {
   proved require not @has(id)
   claim @key_of(id) == key
   claim every other: Id { other == id or @key_of(other) == (old self).key_of(other) }
@@ -65,7 +65,7 @@ pub fn WaitingRoom.join(edit self, id: Id, key: K) {
 
 // Puts an entry in a crowd. If it's the strongest there, it leads the crowd to the line for `key`,
 // and this returns the key of any line that the crowd left. Otherwise it waits with the others.
-pub fn WaitingRoom.join_crowd(edit self, id: Id, shared: List<K>, key: K) -> K? {
+internal fn WaitingRoom.join_crowd(edit self, id: Id, shared: List<K>, key: K) -> K? {
   proved require not @has(id) and shared.has(key)
   claim @shared_keys(id) == shared
   claim every other: Id {
