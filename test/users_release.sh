@@ -78,3 +78,17 @@ fn main() {
 }
 PROGRAM
 release_and_check
+
+echo "A program that has to be proved to end"
+cat > src/main.stet <<'PROGRAM'
+must terminate
+
+import local/multikey { MultiKeyMap }
+
+fn main() {
+  var bookings = MultiKeyMap<Text, Text>.new()
+  _ = bookings.add(["room"], 1, "talk")
+  Console.print(bookings.get("room") else "free")  // talk
+}
+PROGRAM
+release_and_check
