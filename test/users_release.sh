@@ -79,16 +79,21 @@ fn main() {
 PROGRAM
 release_and_check
 
-echo "A program that has to be proved to end"
+echo "A program that makes every call, and has to be proved to end"
 cat > src/main.stet <<'PROGRAM'
 must terminate
+must only panic explicitly
 
 import local/multikey { MultiKeyMap }
 
 fn main() {
-  var bookings = MultiKeyMap<Text, Text>.new()
-  _ = bookings.add(["room"], 1, "talk")
-  Console.print(bookings.get("room") else "free")  // talk
+  var map = MultiKeyMap<Text, Text>.new()
+  talk = map.add(["room"], 1, "talk").id
+  Console.print("{map.get("room") else "free"} {map.value_of(talk) else "gone"}")  // talk talk
+  Console.print("{map.has(talk)} {map.is_active(talk)} {talk.priority()}")         // true true 1
+  Console.print("{map.ids()} {map.size()} {map.holder("room") == talk}")           // [#0] 1 true
+  Console.print("{map.keys_of(talk) else []} {map.blockers(talk) == []}")          // ["room"] true
+  Console.print(map.remove(talk)?.value else "gone")                               // talk
 }
 PROGRAM
 release_and_check
