@@ -40,7 +40,7 @@ type Chain<K: Key + Copy + Owned> {
   // How things stood when the chain began.
   before: ProofOnly<Arbiter<K>>,
   // The entry that the chain has got to. Those that outrank it won't change again.
-  latest: ProofOnly<Id>,
+  latest: Id,
 }
 
 pub fn Arbiter.new() -> Arbiter<K> {
@@ -71,7 +71,7 @@ internal fn Arbiter.add(edit self, id: Id, take keys: List<K>) -> Changes {
   claim @keys_of(id) == old keys
   claim every other: Id { other == id or @keys_of(other) == (old self).keys_of(other) }
 
-  var chain = Chain<K> { before: proof_only(self), latest: proof_only(id) }
+  var chain = Chain<K> { before: proof_only(self), latest: id }
   @wanted[id] = Needs.new(keys)
   match @blocked_key(id, []) {
     some(key) => @waiting.join(id, key)
@@ -87,7 +87,7 @@ internal fn Arbiter.remove(edit self, id: Id) -> Changes {
   claim @keys_of(id) is none
   claim every other: Id { other == id or @keys_of(other) == (old self).keys_of(other) }
 
-  var chain = Chain<K> { before: proof_only(self), latest: proof_only(id) }
+  var chain = Chain<K> { before: proof_only(self), latest: id }
   if @waiting.leave(id) is none {
     release(edit @holders, @wanted[id].keys, edit chain.loose_keys)
   }
@@ -109,6 +109,9 @@ fn Arbiter.follow(edit self, take chain: Chain<K>) -> Changes {
 
     @call_lines(edit chain)
     id = chain.called.first() else break
+
+    // A user's release doesn't use the claims, so it needs this test to see that the loop ends.
+    if id <= chain.latest { never }
     @retry(id, edit chain)
   }
 
@@ -147,7 +150,7 @@ fn Arbiter.retry(edit self, id: Id, edit chain: Chain<K>) {
   claim chain.latest == id and identical(chain.before, (old chain).before)
 
   chain.called.remove(id)
-  chain.latest = proof_only(id)
+  chain.latest = id
   var shared = @waiting.shared_keys(id) else []
   awaited = @waiting.leave(id) else never
 
