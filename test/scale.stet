@@ -52,6 +52,7 @@ fn main() {
   }
 
   run("the same, with keys of their own", size, held_by_turns_with_own_keys)
+  run("seven keys that are held in a random order", size / 4, held_in_random_order)
   run("one entry with many keys", size, wide_entry)
   run("many keys that come free in turn", size, keys_freed_in_turn)
   run("random turnover", size, turnover)
@@ -105,8 +106,8 @@ fn Turns.start(edit map: Bookings, key_count: Int) -> Turns {
   Turns { key_count, holder: map.add([0], 1, ()).id }
 }
 
-fn Turns.take_next(edit self, trial: Trial, edit map: Bookings) {
-  @key = (@key + 1) % @key_count
+fn Turns.take_next(edit self, trial: Trial, edit map: Bookings, step: Int = 1) {
+  @key = (@key + step) % @key_count
   previous = replace(edit @holder, map.add([@key], 1, ()).id)
   trial.check(map.remove(previous)?.changes == Changes {})
 }
@@ -130,6 +131,16 @@ fn held_by_turns_with_own_keys(trial: Trial, size: Int) {
     _ = map.add([own_key, keys[0], keys[1], keys[2]], -rng.below(100), ())
     trial.check(map.remove(holder)?.changes == Changes {})
     turns.take_next(trial, edit map)
+  }
+}
+
+// An entry arrives on each turn, so each is turned away by the keys in a different order.
+fn held_in_random_order(trial: Trial, size: Int) {
+  var map = Bookings.new(), turns = Turns.start(edit map, 7), rng = random.new(1)
+  keys = List.filled_by(turns.key_count, key => key)
+  for _ in 0..size {
+    _ = map.add(keys, 0, ())
+    turns.take_next(trial, edit map, 1 + rng.below(turns.key_count - 1))
   }
 }
 
