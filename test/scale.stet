@@ -53,6 +53,11 @@ fn main() {
 
   run("the same, with keys of their own", size, held_by_turns_with_own_keys)
   run("seven keys that are held in a random order", size / 4, held_in_random_order)
+  for seed in 1..=12 {
+    history = History.draw(seed)
+    run("{history}", size / 8, (trial, count) => history.follow(trial, count))
+  }
+
   run("one entry with many keys", size, wide_entry)
   run("many keys that come free in turn", size, keys_freed_in_turn)
   run("random turnover", size, turnover)
@@ -141,6 +146,48 @@ fn held_in_random_order(trial: Trial, size: Int) {
   for _ in 0..size {
     _ = map.add(keys, 0, ())
     turns.take_next(trial, edit map, 1 + rng.below(turns.key_count - 1))
+  }
+}
+
+// One way in which entries may come to wait for the same few keys, which are held by turns. However
+// they did, none of them changes, so a turn mustn't depend on how many there are.
+data History {
+  seed: Int,
+  key_count: Int,
+  // A turn moves on by up to this many keys, so 1 is a cycle.
+  max_step: Int,
+  priority_count: Int,
+  arrivals_per_turn: Int,
+  percent_leaving: Int,
+}
+
+fn History.draw(seed: Int) -> History {
+  var rng = random.new(seed)
+  key_count = 2 + rng.below(11)
+  History {
+    seed,
+    key_count,
+    max_step: 1 + rng.below(key_count - 1),
+    priority_count: 1 + rng.below(2) * 1000,
+    arrivals_per_turn: 1 + rng.below(4),
+    percent_leaving: rng.below(50),
+  }
+}
+
+fn History.follow(self, trial: Trial, size: Int) {
+  var map = Bookings.new(), turns = Turns.start(edit map, @key_count), rng = random.new(@seed)
+  var keys = List.filled_by(@key_count, key => key), waiting = List<Id>()
+  for _ in 0..size / @arrivals_per_turn {
+    for _ in 0..@arrivals_per_turn {
+      rng.shuffle(edit keys)
+      waiting.push(map.add(keys, -rng.below(@priority_count), ()).id)
+      if rng.below(100) < @percent_leaving {
+        leaver = waiting.swap_remove(rng.below(waiting.size))
+        trial.check(map.remove(leaver)?.changes == Changes {})
+      }
+    }
+
+    turns.take_next(trial, edit map, 1 + rng.below(@max_step))
   }
 }
 
