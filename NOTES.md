@@ -5,9 +5,8 @@ SPEC.md leaves these open. Each says what the package does today.
 - **Which way do priority and age run?** A higher number wins, and among equal priorities the entry that was added first wins. Waiting doesn't change an entry's age.
 - **May an entry name no keys?** Yes. It clashes with nothing, so it's always active.
 - **Is a waiting entry told what blocks it, or does it ask?** It asks, and the answer is always current. A change's report leaves out entries that only got a different blocker, since listing those would mean visiting entries outside the chain.
-- **How far must rule 7 go?** A change has to try some entries that turn out to be still blocked, and no method is known that keeps those few for every map. The package tries one entry for each crowd (README.md). That falls short of the rule when thousands of entries wait for keys that are held by turns, and have been turned away by different keys, or in different orders. Each turn then takes time in proportion to their number. With 20,000 entries, a turn took about 1 ms in each of these:
+- **How far must rule 7 go?** A change has to try some entries that turn out to be still blocked, and no method is known that keeps those few for every map. The package tries one entry for each crowd (README.md). That falls short of the rule when thousands of entries wait for keys that are held by turns, and have been turned away by different keys. Each turn then takes time in proportion to their number. With 20,000 entries, a turn took about 1 ms in this one:
   - They all want two such keys, and each four of them also share a key, which they waited for first.
-  - They all want twelve such keys, which are held in a random order, and one arrives on each turn.
 
 ## Rules that must always hold
 1. No key ever has two active holders.

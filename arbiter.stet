@@ -164,7 +164,7 @@ fn Arbiter.retry(edit self, id: Id, edit chain: Chain<K>) {
   // The last of a crowd starts over. Otherwise a key that only it needs would keep it out of every
   // other crowd.
   if @waiting.leader_of(shared) is none { shared = [awaited] }
-  shared.push_unique(key)
+  @waiting.order.insert(edit shared, key)
   @wait_in_crowd(id, shared, key, edit chain)
 }
 

@@ -5,12 +5,14 @@
 // the whole crowd, so the crowd changes lines by moving just its leader.
 
 import ./id { Id }
+import ./key_order { KeyOrder }
 import ./waiting_lines { WaitingLines }
 
 pub type WaitingRoom<K: Key + Copy + Owned> {
   lines: WaitingLines<K>,
-  // A crowd is named by its shared keys.
+  // A crowd is named by its shared keys, listed in `order`.
   crowds: WaitingLines<List<K>>,
+  pub readonly order: KeyOrder<K>,
 }
   claim every id: Id {
     if @crowds.key_of(id) is some(shared) {
@@ -29,7 +31,7 @@ pub spec fn WaitingRoom.key_of(self, id: Id) -> K? {
 pub fn WaitingRoom.new() -> WaitingRoom<K> {
   claim every id: Id { result.key_of(id) is none and result.shared_keys(id) is none }
 
-  WaitingRoom { lines: WaitingLines.new(), crowds: WaitingLines.new() }
+  WaitingRoom { lines: WaitingLines.new(), crowds: WaitingLines.new(), order: KeyOrder.new() }
 }
 
 pub fn WaitingRoom.has(self, id: Id) -> Bool {
@@ -90,6 +92,7 @@ internal fn WaitingRoom.join_crowd(edit self, id: Id, shared: List<K>, key: K) -
   }
 
   leader = @crowds.first(shared)
+  if leader is none { @order.add_crowd(shared) }
   @crowds.join(id, shared)
   if leader is some(stronger) and stronger < id { return none }
 
@@ -110,6 +113,10 @@ pub fn WaitingRoom.leave(edit self, id: Id) -> K? {
 
   shared = @crowds.leave(id) else return @lines.leave(id)
   key = @lines.leave(id) else return @lines.key_of(@crowds.first(shared) else never)
-  if @crowds.first(shared) is some(next) { @lines.join(next, key) }
+  match @crowds.first(shared) {
+    some(next) => @lines.join(next, key)
+    none => @order.remove_crowd(shared)
+  }
+
   key
 }

@@ -34,3 +34,18 @@ test "an entry can leave from behind its leader" {
   expect waiting.leave(weak) == "room"
   expect waiting.leave(weak) is none and waiting.first("room") == strong
 }
+
+test "a shared key is forgotten when its last crowd has gone" {
+  ids = [make_id(1, 0), make_id(3, 1), make_id(2, 2)]
+  var waiting = WaitingRoom<Text>.new()
+  for id in ids[..2] { _ = waiting.join_crowd(id, both, "room") }
+  _ = waiting.join_crowd(ids[2], ["room", "piano"], "room")
+
+  start = each(0..3)
+  for offset in 0..3 {
+    expect waiting.order.size() >= 2
+    _ = waiting.leave(ids[(start + offset) % 3])
+  }
+
+  expect waiting.order.size() == 0
+}
