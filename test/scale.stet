@@ -53,6 +53,7 @@ fn main() {
 
   run("the same, with keys of their own", size, held_by_turns_with_own_keys)
   run("seven keys that are held in a random order", size / 4, held_in_random_order)
+  run("small groups that once waited for a room", size / 4, groups_with_rooms)
   for seed in 1..=12 {
     history = History.draw(seed)
     run("{history}", size / 8, (trial, count) => history.follow(trial, count))
@@ -147,6 +148,18 @@ fn held_in_random_order(trial: Trial, size: Int) {
     _ = map.add(keys, 0, ())
     turns.take_next(trial, edit map, 1 + rng.below(turns.key_count - 1))
   }
+}
+
+// Each four entries want a room, which they wait for first, and two keys that are held by turns.
+fn groups_with_rooms(trial: Trial, size: Int) {
+  var map = Bookings.new(), turns = Turns.start(edit map, 2)
+  for room in 2..size / 4 {
+    holder = map.add([room], 1, ()).id
+    for _ in 0..4 { _ = map.add([room, 0, 1], 0, ()) }
+    trial.check(map.remove(holder)?.changes == Changes {})
+  }
+
+  for _ in 0..size { turns.take_next(trial, edit map) }
 }
 
 // One way in which entries may come to wait for the same few keys, which are held by turns. However
