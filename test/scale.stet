@@ -55,8 +55,16 @@ fn main() {
   run("seven keys that are held in a random order", size / 4, held_in_random_order)
   run("small groups that once waited for a room", size / 4, groups_with_rooms)
   for seed in 1..=12 {
-    history = History.draw(seed)
-    run("{history}", size / 8, (trial, count) => history.follow(trial, count))
+    alone = History.draw(seed)
+    in_groups = History {
+      ..alone,
+      arrivals_per_turn: 4 * alone.arrivals_per_turn,
+      own_key_count: 1 + seed % 2,
+    }
+
+    for history in [alone, in_groups] {
+      run("{history}", size / 8, (trial, count) => history.follow(trial, count))
+    }
   }
 
   run("one entry with many keys", size, wide_entry)
@@ -172,6 +180,8 @@ data History {
   priority_count: Int,
   arrivals_per_turn: Int,
   percent_leaving: Int,
+  // Those who arrive together also want this many keys of their own, which they wait for first.
+  own_key_count: Int = 0,
 }
 
 fn History.draw(seed: Int) -> History {
@@ -190,18 +200,25 @@ fn History.draw(seed: Int) -> History {
 fn History.follow(self, trial: Trial, size: Int) {
   var map = Bookings.new(), turns = Turns.start(edit map, @key_count), rng = random.new(@seed)
   var keys = List.filled_by(@key_count, key => key), waiting = List<Id>()
-  for _ in 0..size / @arrivals_per_turn {
+  for turn in 0..size / @arrivals_per_turn {
+    own_keys = List.filled_by(@own_key_count, at => @key_count + turn * @own_key_count + at)
+    holders = own_keys.map(key => map.add([key], 1, ()).id)
     for _ in 0..@arrivals_per_turn {
       rng.shuffle(edit keys)
-      waiting.push(map.add(keys, -rng.below(@priority_count), ()).id)
+      var wanted = copy own_keys
+      wanted.extend(keys)
+      waiting.push(map.add(wanted, -rng.below(@priority_count), ()).id)
       if rng.below(100) < @percent_leaving {
         leaver = waiting.swap_remove(rng.below(waiting.size))
         trial.check(map.remove(leaver)?.changes == Changes {})
       }
     }
 
+    for holder in holders { trial.check(map.remove(holder)?.changes == Changes {}) }
     turns.take_next(trial, edit map, 1 + rng.below(@max_step))
   }
+
+  for _ in 0..size { turns.take_next(trial, edit map, 1 + rng.below(@max_step)) }
 }
 
 // One entry displaces all the others, and is itself displaced by way of its last key.
