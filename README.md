@@ -47,10 +47,10 @@ A `MultiKeyMap<K, V>` has keys of any type that a Map's could be, as long as the
 ## What a change costs
 A waiting entry stands in line for one key that a stronger entry holds, and isn't looked at until that key comes free. Then the line is tried in order, only until someone takes the key. So a change visits the entries that it displaces or activates, and those that it tries and finds blocked on another key. Each visit costs at most a few hash lookups for each of the entry's keys, and a few searches of sorted lines.
 
-- Entries that have been turned away by the same keys form a *crowd*, and only its strongest is tried. So if thousands of entries want a few keys that are held by turns, they soon form a few crowds, and the cost of a turn no longer depends on how many there are.
+- Entries that have been turned away by the same keys form a *crowd*, and only its strongest is tried. So if thousands of entries want a few keys that are held by turns, they soon form a few crowds, and the cost of a turn no longer depends on how many there are. Now and then an entry leaves its crowd and starts over, so a key that no longer matters doesn't keep crowds apart.
 - The search for a blocked key resumes where it last ended. So an entry whose many keys come free one by one doesn't search them all each time.
 
-The worst case is many small crowds that wait for keys which are held by turns, since each turn tries every crowd. NOTES.md has an example.
+The worst case is many entries that keep being turned away, each by a different set of keys, since each turn tries every crowd. NOTES.md has an example.
 
 With a million entries, adding or removing one took up to about 3 µs on average in test/scale.stet, and a chain through all of them took under a second.
 

@@ -161,11 +161,19 @@ fn Arbiter.retry(edit self, id: Id, edit chain: Chain<K>) {
   // A crowd takes time to set up, which is wasted if there's nobody left to follow this entry.
   if @waiting.first(awaited) is none { return @waiting.join(id, key) }
 
-  // The last of a crowd starts over. Otherwise a key that only it needs would keep it out of every
-  // other crowd.
-  if @waiting.leader_of(shared) is none { shared = [awaited] }
+  if @should_start_over(id, shared, key) { shared = [awaited] }
   @waiting.order.insert(edit shared, key)
   @wait_in_crowd(id, shared, key, edit chain)
+}
+
+// Whether an entry that `key` has turned away should forget the keys of the crowd that it has just
+// led. One of those may no longer matter, and would keep it out of a larger crowd for good. So the
+// last of a crowd always starts over, and any other leader does now and then.
+fn Arbiter.should_start_over(edit self, id: Id, shared: List<K>, key: K) -> Bool {
+  proved require @wanted.has(id)
+  claim identical(self, Arbiter { ..old self, wanted: @wanted }) and @has_same_entries(old self)
+
+  @waiting.leader_of(shared) is none or (shared.has(key) and @wanted[id].count_move())
 }
 
 fn Arbiter.wait_in_crowd(edit self, id: Id, shared: List<K>, key: K, edit chain: Chain<K>) {

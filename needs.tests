@@ -12,3 +12,12 @@ test "there's nothing to find in no keys" {
   var needs = Needs<Int>.new([])
   expect needs.find_next(_ => true) is none
 }
+
+test "an entry leaves its crowd less and less often" {
+  var needs = Needs<Int>.new([0, 1]), left_at = List<Int>()
+  for move in 1..=200 {
+    if needs.count_move() { left_at.push(move) }
+  }
+
+  expect left_at == [16, 32, 64, 128]
+}

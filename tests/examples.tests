@@ -110,6 +110,17 @@ test "entries whose keys were held by turns still return in order" {
   }
 }
 
+test "so do entries whose crowd breaks up, after any number of turns" {
+  var map = new_map()
+  var holder = map.add(["hall"], 9, "visit").id
+  talks = [5, 4, 3, 2, 1].map(priority => map.add(["hall", "a", "b"], priority, "talk").id)
+  for turn in 0..each(0..80) { hand_over(edit map, edit holder, [["a", "b"][turn % 2]]) }
+  for talk in talks {
+    expect map.remove(holder)?.changes == Changes { activated: [talk] }
+    holder = talk
+  }
+}
+
 test "a free key goes to the next in line when the crowd ahead of it is led away" {
   // The weak entries are turned away by a, b and c, and the strong ones by just a and b.
   var map = new_map()
