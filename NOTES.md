@@ -6,6 +6,9 @@ SPEC.md leaves these open. Each says what the package does today.
 - **May an entry name no keys?** Yes. It clashes with nothing, so it's always active.
 - **Is a waiting entry told what blocks it, or does it ask?** It asks, and the answer is always current. A change's report leaves out entries that only got a different blocker, since listing those would mean visiting entries outside the chain.
 - **How far must rule 7 go?** A change has to try some entries that turn out to be still blocked, and no method is known that keeps those few for every map. The package tries one entry for each crowd (README.md). That falls short of the rule when thousands of entries keep being turned away, each by a different set of keys. Each turn then takes time in proportion to their number. Say that 20,000 bookings each want one of 100 rooms and one of 100 projectors, and stronger entries take all the rooms and all the projectors by turns. A turn then takes about 4 ms, though no booking changes.
+- **How far must rule 9 go?** Two kinds of program can't be released:
+  - One that has a claim of its own, and whose key is or holds a variant with just one case. Its release proves the package's claims again, and Stet's prover fails on even simple claims about such keys. The package could only avoid that by leaving its rules to tests.
+  - One that says `must not panic`. Its release doesn't use the package's proofs that no lookup fails, and Stet's `sorted` has a panic of its own. `must only panic explicitly` works.
 
 ## Rules that must always hold
 1. No key ever has two active holders.
@@ -16,7 +19,7 @@ SPEC.md leaves these open. Each says what the package does today.
 6. An entry stays in the map, with its keys and its value, until it's removed.
 7. A change follows only its own chain, however many other entries there are. The open question on this rule has the case that's known to fall short.
 8. A key that an entry names twice counts once. `keys_of` and `blockers` give keys in the order in which they were first named.
-9. A program that adds the package can be released, whatever its keys and values are.
+9. A program that adds the package can be released, whatever its keys and values are. The open question on this rule has the cases that are known to fall short.
 
 ## Other rules
 - A priority can be any Int, including a negative one.

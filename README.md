@@ -69,7 +69,7 @@ After any adds and removes (proved.stet, and the claims in multikey.stet):
 
 The package is generic, and the proofs are checked for five pairs of key and value (proofs/types.stet): Ints, bytes with no value, texts, a tuple with a list, and a record that holds a variant with a value that can't be copied. They assume the claims of Stet's own collections.
 
-Your own release doesn't prove them again, unless a claim of yours relies on them. `stet prove deps` does.
+If your program has any claim of its own, its release proves some of the package's claims again, for your types. That takes about fifteen seconds, and `proofs/found/` in your project then saves the search. It fails if your key is or holds a variant with just one case, such as `type Resource = room(Text)`, so use a record or add a second case. The package can't be used under `must not panic`.
 
 These are only tested:
 - How long a change takes, including how many of the entries that want a freed key are tried. For each of several shapes, test/scale.stet compares the time for one large map with that for many small ones.

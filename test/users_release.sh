@@ -15,14 +15,18 @@ cd app
 stet add "$package" local/multikey
 
 # The comment after each Console.print in src/main.stet is the line that it should print.
-release_and_check() {
+release_and_compare() {
   sed -n 's|^ *Console\.print(.*) *// ||p' src/main.stet > ../expected
   test -s ../expected
   stet release
   out/main > ../printed
   diff ../expected ../printed
+}
 
-  # A proof that's found for these types may not be for the next user's, so none may be needed.
+# A proof that's found for these types may not be found for the next user's. So a program that has
+# no claims of its own mustn't need any.
+release_and_check() {
+  release_and_compare
   if ! grep -q '^claims: .* not proved here, because they all belong to packages' out/main.report
   then
     echo "The release had to prove the package's claims. Has a pub fn got a proved require?"
@@ -61,6 +65,20 @@ fn main() {
 }
 PROGRAM
 release_and_check
+
+# Any claim of the program's own, even an unrelated one, has its release prove the package's too.
+echo "The same, with a claim of its own"
+cat >> src/main.stet <<'PROGRAM'
+
+fn minutes_in(hours: u8) -> Int {
+  claim result >= 0
+
+  Int(hours) * 60
+}
+PROGRAM
+sed -i 's/^fn main() {$/&\n  Console.print("{minutes_in(2)}")  \/\/ 120/' src/main.stet
+release_and_compare
+grep -q 'Stet proved [0-9]* claims' out/main.report
 
 echo "A program that has only one key so far"
 cat > src/main.stet <<'PROGRAM'
