@@ -42,13 +42,13 @@ A `MultiKeyMap<K, V>` has keys of any type that a Map's could be, as long as the
 
 - `changes.displaced` lists the entries that were active and now wait, and `changes.activated` those that are newly active. Both lists are strongest first. Act on the displaced ones first. A new entry is in `activated` if it got its keys, but a removed one is in neither list, so every listed id can be looked up.
 - A value can be edited in place, through `get` or `value_of`. To change an entry's keys or priority, remove it and add it again, which makes it the newest.
-- Use an id only with the map that returned it.
+- Use an id only with the map that returned it. Nothing checks this, and another map's id can find or remove the wrong entry. A copy of a map counts as another, for the ids that are returned after it's made.
 
 ## What a change costs
 A waiting entry stands in line for one key that a stronger entry holds, and isn't looked at until that key comes free. Then the line is tried in order, only until someone takes the key. So a change visits the entries that it displaces or activates, and those that it tries and finds blocked on another key. Each visit costs at most a few hash lookups for each of the entry's keys, and a few searches of sorted lines.
 
 - Entries that have been turned away by the same keys form a *crowd*, and only its strongest is tried. So if thousands of entries want a few keys that are held by turns, they soon form a few crowds, and the cost of a turn no longer depends on how many there are. Now and then an entry leaves its crowd and starts over, so a key that no longer matters doesn't keep crowds apart.
-- The search for a blocked key resumes where it last ended. So an entry whose many keys come free one by one doesn't search them all each time.
+- The search for a blocked key resumes where it last ended. So an entry whose many keys come free one by one doesn't search them all each time. It does go through the keys that its crowd shares, which matters only if hundreds of entries share hundreds of keys.
 
 The worst case is many entries that keep being turned away, each by a different set of keys, since each turn tries every crowd. NOTES.md has an example.
 
@@ -65,14 +65,14 @@ After any adds and removes (proved.stet, and the claims in multikey.stet):
 - `ids()` lists every entry, strongest first, and `size()` is their number. No id is given out twice, even after its entry is removed.
 - Replacing a value through `get` or `value_of` leaves alone the other values, every entry's keys, and which entries are active.
 - A change tries another entry only if that was waiting for a key whose holder it removed or displaced, and tries none twice (`retry` in arbiter.stet).
-- Every add and remove ends. No lookup or sum in the package's own code can fail, short of 2^56 adds (proofs/types.stet).
+- Every add and remove ends. No lookup or sum in the package's own code can fail, unless a counter passes 2^56 (proofs/types.stet).
 
 The package is generic, and the proofs are checked for five pairs of key and value (proofs/types.stet): Ints, bytes with no value, texts, a tuple with a list, and a record that holds a variant with a value that can't be copied. They assume the claims of Stet's own collections.
 
 If your program has any claim of its own, its release proves some of the package's claims again, for your types. That takes about fifteen seconds, and `proofs/found/` in your project then saves the search. It fails if your key is or holds a variant with just one case, such as `type Resource = room(Text)`, so use a record or add a second case. The package can't be used under `must not panic`.
 
 These are only tested:
-- How long a change takes, including how many of the entries that want a freed key are tried. For each of several shapes, test/scale.stet compares the time for one large map with that for many small ones.
+- How long a change takes, including how many of the entries that want a freed key are tried. For each of several shapes, some of them drawn at random, test/scale.stet compares the time for one large map with that for many small ones.
 - That a program which adds the package can be released, and that the example above prints what it shows (test/users_release.sh).
 
 The tests also compare the map, after every change, with a model that works everything out from scratch. They do that for Ints, texts, tuples and a user's own types.
