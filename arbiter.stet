@@ -10,14 +10,14 @@
 
 part arbiter_invariants
 
-import ./id { Id, is_ranked }
+import ./rank { Rank, is_ranked }
 import ./needs { Needs }
 import ./rank_queue { RankQueue }
 import ./waiting_room { WaitingRoom }
 
 pub type Arbiter<K: Key + Copy + Owned> {
-  wanted: Map<Id, Needs<K>>,
-  holders: Map<K, Id>,
+  wanted: Map<Rank, Needs<K>>,
+  holders: Map<K, Rank>,
   waiting: WaitingRoom<K>,
 }
 
@@ -25,9 +25,9 @@ pub type Arbiter<K: Key + Copy + Owned> {
 // twice, and each that's listed is in the map.
 pub data Changes {
   // Entries that were active and are now waiting.
-  displaced: List<Id> = [],
+  displaced: List<Rank> = [],
   // Entries that are now active and weren't before. A new entry can be one.
-  activated: List<Id> = [],
+  activated: List<Rank> = [],
 }
 
 // One chain of displacements and returns: what it has done, and what's left to do.
@@ -40,59 +40,63 @@ type Chain<K: Key + Copy + Owned> {
   // How things stood when the chain began.
   before: ProofOnly<Arbiter<K>>,
   // The entry that the chain has got to. Those that outrank it won't change again.
-  latest: Id,
+  latest: Rank,
 }
 
 pub fn Arbiter.new() -> Arbiter<K> {
-  claim result.is_settled() and every id: Id { result.keys_of(id) is none }
+  claim result.is_settled() and every rank: Rank { result.keys_of(rank) is none }
 
   Arbiter { wanted: Map(), holders: Map(), waiting: WaitingRoom.new() }
 }
 
-pub fn Arbiter.holder(self, key: K) -> Id? { try @holders.get(key) }
+pub fn Arbiter.holder(self, key: K) -> Rank? { try @holders.get(key) }
 
 // Returns a key's holder if it outranks the given entry.
-pub fn Arbiter.stronger_holder(self, key: K, id: Id) -> Id? {
-  if is_held_against(@holders, key, id) { @holder(key) } else { none }
+pub fn Arbiter.stronger_holder(self, key: K, rank: Rank) -> Rank? {
+  if is_held_against(@holders, key, rank) { @holder(key) } else { none }
 }
 
-fn is_held_against<K: Key>(holders: Map<K, Id>, key: K, id: Id) -> Bool {
-  holders.get(key) is some(holder) and holder < id
+fn is_held_against<K: Key>(holders: Map<K, Rank>, key: K, rank: Rank) -> Bool {
+  holders.get(key) is some(holder) and holder < rank
 }
 
-pub fn Arbiter.keys_of(self, id: Id) -> [K]? { (try @wanted.get(id)).keys[..] }
+pub fn Arbiter.keys_of(self, rank: Rank) -> [K]? { (try @wanted.get(rank)).keys[..] }
 
-pub fn Arbiter.is_active(self, id: Id) -> Bool { @wanted.has(id) and not @waiting.has(id) }
+pub fn Arbiter.is_active(self, rank: Rank) -> Bool { @wanted.has(rank) and not @waiting.has(rank) }
 
-// Adds an entry under an id that isn't in use.
-internal fn Arbiter.add(edit self, id: Id, take keys: List<K>) -> Changes {
-  proved require @is_settled() and @keys_of(id) is none
+// Adds an entry under a rank that isn't in use.
+internal fn Arbiter.add(edit self, rank: Rank, take keys: List<K>) -> Changes {
+  proved require @is_settled() and @keys_of(rank) is none
   claim @is_settled() and @differs_by(old self, result)
-  claim @keys_of(id) == old keys
-  claim every other: Id { other == id or @keys_of(other) == (old self).keys_of(other) }
+  claim @keys_of(rank) == old keys
+  claim every other: Rank {
+    other == rank or @keys_of(other) == (old self).keys_of(other)
+  }
 
-  var chain = Chain<K> { before: proof_only(self), latest: id }
-  @wanted[id] = Needs.new(keys)
-  match @blocked_key(id, []) {
-    some(key) => @waiting.join(id, key)
-    none => @activate(id, edit chain)
+  var chain = Chain<K> { before: proof_only(self), latest: rank }
+  @wanted[rank] = Needs.new(keys)
+  match @blocked_key(rank, []) {
+    some(key) => @waiting.join(rank, key)
+    none => @activate(rank, edit chain)
   }
 
   @follow(chain)
 }
 
-internal fn Arbiter.remove(edit self, id: Id) -> Changes {
-  proved require @is_settled() and @keys_of(id) is not none
+internal fn Arbiter.remove(edit self, rank: Rank) -> Changes {
+  proved require @is_settled() and @keys_of(rank) is not none
   claim @is_settled() and @differs_by(old self, result)
-  claim @keys_of(id) is none
-  claim every other: Id { other == id or @keys_of(other) == (old self).keys_of(other) }
-
-  var chain = Chain<K> { before: proof_only(self), latest: id }
-  if @waiting.leave(id) is none {
-    release(edit @holders, @wanted[id].keys, edit chain.loose_keys)
+  claim @keys_of(rank) is none
+  claim every other: Rank {
+    other == rank or @keys_of(other) == (old self).keys_of(other)
   }
 
-  @wanted.swap_remove(id)
+  var chain = Chain<K> { before: proof_only(self), latest: rank }
+  if @waiting.leave(rank) is none {
+    release(edit @holders, @wanted[rank].keys, edit chain.loose_keys)
+  }
+
+  @wanted.swap_remove(rank)
   @follow(chain)
 }
 
@@ -108,11 +112,11 @@ fn Arbiter.follow(edit self, take chain: Chain<K>) -> Changes {
     decreases (chain.latest.priority() - Int.min_value(), Int.max_value() - chain.latest.serial)
 
     @call_lines(edit chain)
-    id = chain.called.first() else break
+    rank = chain.called.first() else break
 
     // A user's release doesn't use the claims, so it needs this test to see that the loop ends.
-    if id <= chain.latest { never }
-    @retry(id, edit chain)
+    if rank <= chain.latest { never }
+    @retry(rank, edit chain)
   }
 
   chain.changes.displaced.sort()
@@ -129,7 +133,7 @@ fn Arbiter.call_lines(self, edit chain: Chain<K>) {
     invariant @has_called_rightly(chain)
     invariant @has_called_all(chain.called, chain.loose_keys[at..])
 
-    if not @holders.has(key) and @waiting.first(key) is some(id) { chain.called.add(id) }
+    if not @holders.has(key) and @waiting.first(key) is some(rank) { chain.called.add(rank) }
   }
 
   chain.loose_keys.clear()
@@ -139,119 +143,119 @@ fn Arbiter.call_lines(self, edit chain: Chain<K>) {
 //
 // The crowd's shared keys are the ones that have turned the entry away. So entries that keep being
 // turned away by the same keys end up together, and only the strongest of them is tried.
-fn Arbiter.retry(edit self, id: Id, edit chain: Chain<K>) {
+fn Arbiter.retry(edit self, rank: Rank, edit chain: Chain<K>) {
   proved require @is_mid_chain(chain) and @is_decided(chain, chain.latest)
-  proved require chain.loose_keys.is_empty() and chain.called.first() == id
+  proved require chain.loose_keys.is_empty() and chain.called.first() == rank
 
   // A chain tries only the entries that were waiting for a key which it has freed, once each.
-  proved require @is_reached(chain, id) and chain.latest < id
-  claim @is_mid_chain(chain) and @is_decided(chain, id)
+  proved require @is_reached(chain, rank) and chain.latest < rank
+  claim @is_mid_chain(chain) and @is_decided(chain, rank)
   claim @has_same_entries(old self)
-  claim chain.latest == id and identical(chain.before, (old chain).before)
+  claim chain.latest == rank and identical(chain.before, (old chain).before)
 
-  chain.called.remove(id)
-  chain.latest = id
-  var shared = @waiting.shared_keys(id) else []
-  awaited = @waiting.leave(id) else never
+  chain.called.remove(rank)
+  chain.latest = rank
+  var shared = @waiting.shared_keys(rank) else []
+  awaited = @waiting.leave(rank) else never
 
   // If this entry doesn't take the key that it was waiting for, the next in line has a turn.
   chain.loose_keys.push(awaited)
-  key = @blocked_key(id, shared) else return @activate(id, edit chain)
+  key = @blocked_key(rank, shared) else return @activate(rank, edit chain)
 
   // A crowd takes time to set up, which is wasted if there's nobody left to follow this entry.
-  if @waiting.first(awaited) is none { return @waiting.join(id, key) }
+  if @waiting.first(awaited) is none { return @waiting.join(rank, key) }
 
-  if @should_start_over(id, shared, key) { shared = [awaited] }
+  if @should_start_over(rank, shared, key) { shared = [awaited] }
   @waiting.order.insert(edit shared, key)
-  @wait_in_crowd(id, shared, key, edit chain)
+  @wait_in_crowd(rank, shared, key, edit chain)
 }
 
 // Whether an entry that `key` has turned away should forget the keys of the crowd that it has just
 // led. One of those may no longer matter, and would keep it out of a larger crowd for good. So the
 // last of a crowd always starts over, and any other leader does now and then.
-fn Arbiter.should_start_over(edit self, id: Id, shared: List<K>, key: K) -> Bool {
-  proved require @wanted.has(id)
+fn Arbiter.should_start_over(edit self, rank: Rank, shared: List<K>, key: K) -> Bool {
+  proved require @wanted.has(rank)
   claim identical(self, Arbiter { ..old self, wanted: @wanted }) and @has_same_entries(old self)
 
-  @waiting.leader_of(shared) is none or (shared.has(key) and @wanted[id].count_move())
+  @waiting.leader_of(shared) is none or (shared.has(key) and @wanted[rank].count_move())
 }
 
-fn Arbiter.wait_in_crowd(edit self, id: Id, shared: List<K>, key: K, edit chain: Chain<K>) {
-  proved require id == chain.latest and @is_mid_chain(chain) and @is_undecided(chain)
-  proved require every other: K { @holder(other) != id }
-  proved require every other in shared { @wants(id, other) }
-  proved require shared.has(key) and @stronger_holder(key, id) is not none
-  claim @is_mid_chain(chain) and @is_decided(chain, id)
+fn Arbiter.wait_in_crowd(edit self, rank: Rank, shared: List<K>, key: K, edit chain: Chain<K>) {
+  proved require rank == chain.latest and @is_mid_chain(chain) and @is_undecided(chain)
+  proved require every other: K { @holder(other) != rank }
+  proved require every other in shared { @wants(rank, other) }
+  proved require shared.has(key) and @stronger_holder(key, rank) is not none
+  claim @is_mid_chain(chain) and @is_decided(chain, rank)
   claim identical(@wanted, old @wanted)
   claim identical(chain, Chain { ..old chain, loose_keys: chain.loose_keys })
 
   // If the crowd leaves a line that it was called from, whoever is now first there needs a turn.
-  if @waiting.join_crowd(id, shared, key) is some(left) { chain.loose_keys.push(left) }
+  if @waiting.join_crowd(rank, shared, key) is some(left) { chain.loose_keys.push(left) }
 }
 
 // Returns one of an entry's keys that a stronger entry holds, and one of `preferred` if it can.
-fn Arbiter.blocked_key(edit self, id: Id, preferred: [K]) -> K? {
-  proved require @wanted.has(id) and every key in preferred { @wants(id, key) }
+fn Arbiter.blocked_key(edit self, rank: Rank, preferred: [K]) -> K? {
+  proved require @wanted.has(rank) and every key in preferred { @wants(rank, key) }
   claim identical(self, Arbiter { ..old self, wanted: @wanted }) and @has_same_entries(old self)
   claim match result {
-    some(key) => @wants(id, key) and @stronger_holder(key, id) is not none
+    some(key) => @wants(rank, key) and @stronger_holder(key, rank) is not none
     none => every key: K {
-      if @wants(id, key) { @stronger_holder(key, id) is none }
+      if @wants(rank, key) { @stronger_holder(key, rank) is none }
     }
   }
 
-  if preferred.first_where(key => is_held_against(@holders, key, id)) is some(key) { return key }
-  @wanted[id].find_next(key => is_held_against(@holders, key, id))
+  if preferred.first_where(key => is_held_against(@holders, key, rank)) is some(key) { return key }
+  @wanted[rank].find_next(key => is_held_against(@holders, key, rank))
 }
 
 // Gives an entry all of its keys, and displaces their weaker holders.
-fn Arbiter.activate(edit self, id: Id, edit chain: Chain<K>) {
-  proved require id == chain.latest and @is_mid_chain(chain) and @is_undecided(chain)
-  proved require every key: K { @holder(key) != id }
+fn Arbiter.activate(edit self, rank: Rank, edit chain: Chain<K>) {
+  proved require rank == chain.latest and @is_mid_chain(chain) and @is_undecided(chain)
+  proved require every key: K { @holder(key) != rank }
   proved require every key: K {
-    if @wants(id, key) { @stronger_holder(key, id) is none }
+    if @wants(rank, key) { @stronger_holder(key, rank) is none }
   }
 
-  claim @is_mid_chain(chain) and @is_decided(chain, id)
+  claim @is_mid_chain(chain) and @is_decided(chain, rank)
   claim @has_same_entries(old self)
-  claim chain.latest == id and identical(chain.before, (old chain).before)
+  claim chain.latest == rank and identical(chain.before, (old chain).before)
 
-  for at in 0..@wanted[id].keys.size {
+  for at in 0..@wanted[rank].keys.size {
     invariant @is_mid_chain(chain) and @is_undecided(chain)
     invariant identical(@wanted, old @wanted)
-    invariant chain.latest == id and identical(chain.before, (old chain).before)
-    invariant every other in @wanted[id].keys { @stronger_holder(other, id) is none }
-    invariant every taken in @wanted[id].keys[..at] { @holder(taken) == id }
+    invariant chain.latest == rank and identical(chain.before, (old chain).before)
+    invariant every other in @wanted[rank].keys { @stronger_holder(other, rank) is none }
+    invariant every taken in @wanted[rank].keys[..at] { @holder(taken) == rank }
 
-    @take_key(id, @wanted[id].keys[at], edit chain)
+    @take_key(rank, @wanted[rank].keys[at], edit chain)
   }
 
-  chain.changes.activated.push(id)
+  chain.changes.activated.push(rank)
 }
 
-fn Arbiter.take_key(edit self, id: Id, key: K, edit chain: Chain<K>) {
-  proved require id == chain.latest and @is_mid_chain(chain) and @is_undecided(chain)
-  proved require @wants(id, key) and @stronger_holder(key, id) is none
+fn Arbiter.take_key(edit self, rank: Rank, key: K, edit chain: Chain<K>) {
+  proved require rank == chain.latest and @is_mid_chain(chain) and @is_undecided(chain)
+  proved require @wants(rank, key) and @stronger_holder(key, rank) is none
   claim @is_mid_chain(chain) and @is_undecided(chain)
-  claim @holder(key) == id and identical(@wanted, old @wanted)
+  claim @holder(key) == rank and identical(@wanted, old @wanted)
   claim every other: K {
     other == key
       or @holder(other) == (old self).holder(other)
-      or (@holder(other) is none and (old self).holder(other) != id)
+      or (@holder(other) is none and (old self).holder(other) != rank)
   }
 
-  claim chain.latest == id and identical(chain.before, (old chain).before)
+  claim chain.latest == rank and identical(chain.before, (old chain).before)
 
-  if @holder(key) is some(weaker) and id < weaker {
+  if @holder(key) is some(weaker) and rank < weaker {
     release(edit @holders, @wanted[weaker].keys, edit chain.loose_keys)
     @waiting.join(weaker, key)
     chain.changes.displaced.push(weaker)
   }
 
-  @holders[key] = id
+  @holders[key] = rank
 }
 
-fn release<K: Key + Copy + Owned>(edit holders: Map<K, Id>, keys: [K], edit loose_keys: List<K>) {
+fn release<K: Key + Copy + Owned>(edit holders: Map<K, Rank>, keys: [K], edit loose_keys: List<K>) {
   claim every key: K {
     holders.get(key) == if keys.has(key) { none } else { (old holders).get(key) }
   }

@@ -6,11 +6,11 @@
 pub module
 
 import ./arbiter as arbitration { Arbiter }
-import ./id as entry_id { is_ranked }
+import ./rank as ranking { is_ranked }
 
 // Names an entry of the map that returned it, and is never reused by that map. Ids sort strongest
 // first, and `id.priority()` is the entry's priority.
-pub type Id = entry_id.Id
+pub type Id = ranking.Rank
 
 // The entries that a call `displaced`, and those that it `activated`. Each list is strongest first.
 // These are net changes, and every id in them is still in the map.
@@ -56,7 +56,7 @@ pub fn MultiKeyMap.add(edit self, keys: [K], priority: Int, take value: V) -> Ad
   claim @differs_by(old self, result.changes)
   claim terminates
 
-  id = entry_id.make_id(priority, @next_serial)
+  id = ranking.make_rank(priority, @next_serial)
   @next_serial += 1
   @values[id] = value
   Added { id, changes: @arbiter.add(id, without_repeats(keys)) }

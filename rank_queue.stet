@@ -1,35 +1,35 @@
 import sorted { SortedMap }
-import ./id { Id }
+import ./rank { Rank }
 
 // A set of entries that knows its strongest. Unlike a Heap, it can give up any of its members.
-pub type RankQueue { members: SortedMap<Id, ()> }
+pub type RankQueue { members: SortedMap<Rank, ()> }
   claim @members.is_valid()
 
-pub spec fn RankQueue.has(self, id: Id) -> Bool { @members.has(id) }
+pub spec fn RankQueue.has(self, rank: Rank) -> Bool { @members.has(rank) }
 
 pub fn RankQueue.new() -> RankQueue {
-  claim every id: Id { not result.has(id) }
+  claim every rank: Rank { not result.has(rank) }
 
   RankQueue { members: SortedMap.new() }
 }
 
-pub fn RankQueue.first(self) -> Id? {
+pub fn RankQueue.first(self) -> Rank? {
   claim if result is some(first) { @has(first) }
-  claim every id: Id {
-    if @has(id) { result is some(first) and first <= id }
+  claim every rank: Rank {
+    if @has(rank) { result is some(first) and first <= rank }
   }
 
   @members.first()?.key
 }
 
-pub fn RankQueue.add(edit self, id: Id) {
-  claim every other: Id { @has(other) == (other == id or (old self).has(other)) }
+pub fn RankQueue.add(edit self, rank: Rank) {
+  claim every other: Rank { @has(other) == (other == rank or (old self).has(other)) }
 
-  _ = @members.put(id, ())
+  _ = @members.put(rank, ())
 }
 
-pub fn RankQueue.remove(edit self, id: Id) {
-  claim every other: Id { @has(other) == (other != id and (old self).has(other)) }
+pub fn RankQueue.remove(edit self, rank: Rank) {
+  claim every other: Rank { @has(other) == (other != rank and (old self).has(other)) }
 
-  _ = @members.remove(id)
+  _ = @members.remove(rank)
 }

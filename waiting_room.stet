@@ -4,7 +4,7 @@
 // leader, stands in a line, for one of those keys. Whoever holds that key against the leader blocks
 // the whole crowd, so the crowd changes lines by moving just its leader.
 
-import ./id { Id }
+import ./rank { Rank }
 import ./key_order { KeyOrder }
 import ./waiting_lines { WaitingLines }
 
@@ -14,76 +14,78 @@ pub type WaitingRoom<K: Key + Copy + Owned> {
   crowds: WaitingLines<List<K>>,
   pub readonly order: KeyOrder<K>,
 }
-  claim every id: Id {
-    if @crowds.key_of(id) is some(shared) {
-      @lines.has(id) == (@crowds.first(shared) == id)
-        and if @lines.key_of(id) is some(key) { shared.has(key) }
+  claim every rank: Rank {
+    if @crowds.key_of(rank) is some(shared) {
+      @lines.has(rank) == (@crowds.first(shared) == rank)
+        and if @lines.key_of(rank) is some(key) { shared.has(key) }
     }
   }
 
 // The key that an entry is waiting for, whether it's in the line itself or behind a leader.
-pub spec fn WaitingRoom.key_of(self, id: Id) -> K? {
+pub spec fn WaitingRoom.key_of(self, rank: Rank) -> K? {
   opaque
-  shared = @crowds.key_of(id) else return @lines.key_of(id)
+  shared = @crowds.key_of(rank) else return @lines.key_of(rank)
   @lines.key_of(try @crowds.first(shared))
 }
 
 pub fn WaitingRoom.new() -> WaitingRoom<K> {
-  claim every id: Id { result.key_of(id) is none and result.shared_keys(id) is none }
+  claim every rank: Rank {
+    result.key_of(rank) is none and result.shared_keys(rank) is none
+  }
 
   WaitingRoom { lines: WaitingLines.new(), crowds: WaitingLines.new(), order: KeyOrder.new() }
 }
 
-pub fn WaitingRoom.has(self, id: Id) -> Bool {
-  claim result == (@key_of(id) is not none)
+pub fn WaitingRoom.has(self, rank: Rank) -> Bool {
+  claim result == (@key_of(rank) is not none)
 
-  @lines.has(id) or @crowds.has(id)
+  @lines.has(rank) or @crowds.has(rank)
 }
 
 // Returns the shared keys of an entry's crowd, if it's in one.
-pub fn WaitingRoom.shared_keys(self, id: Id) -> List<K>? { @crowds.key_of(id) }
+pub fn WaitingRoom.shared_keys(self, rank: Rank) -> List<K>? { @crowds.key_of(rank) }
 
-pub fn WaitingRoom.leader_of(self, shared: List<K>) -> Id? { @crowds.first(shared) }
+pub fn WaitingRoom.leader_of(self, shared: List<K>) -> Rank? { @crowds.first(shared) }
 
 // Returns the strongest entry that's waiting for a key.
-pub fn WaitingRoom.first(self, key: K) -> Id? {
+pub fn WaitingRoom.first(self, key: K) -> Rank? {
   claim if result is some(first) { @key_of(first) == key }
-  claim every id: Id {
-    if @key_of(id) == key { result is some(first) and first <= id }
+  claim every rank: Rank {
+    if @key_of(rank) == key { result is some(first) and first <= rank }
   }
 
   @lines.first(key)
 }
 
 // Has an entry wait for a key by itself.
-internal fn WaitingRoom.join(edit self, id: Id, key: K) {
-  proved require not @has(id)
-  claim @key_of(id) == key
-  claim every other: Id { other == id or @key_of(other) == (old self).key_of(other) }
-  claim every other: Id { @shared_keys(other) == (old self).shared_keys(other) }
+internal fn WaitingRoom.join(edit self, rank: Rank, key: K) {
+  proved require not @has(rank)
+  claim @key_of(rank) == key
+  claim every other: Rank { other == rank or @key_of(other) == (old self).key_of(other) }
+  claim every other: Rank { @shared_keys(other) == (old self).shared_keys(other) }
 
-  @lines.join(id, key)
+  @lines.join(rank, key)
 }
 
 // Puts an entry in a crowd. If it's the strongest there, it leads the crowd to the line for `key`,
 // and this returns the key of any line that the crowd left. Otherwise it waits with the others.
-internal fn WaitingRoom.join_crowd(edit self, id: Id, shared: List<K>, key: K) -> K? {
-  proved require not @has(id) and shared.has(key)
-  claim @shared_keys(id) == shared
-  claim every other: Id {
-    other == id or @shared_keys(other) == (old self).shared_keys(other)
+internal fn WaitingRoom.join_crowd(edit self, rank: Rank, shared: List<K>, key: K) -> K? {
+  proved require not @has(rank) and shared.has(key)
+  claim @shared_keys(rank) == shared
+  claim every other: Rank {
+    other == rank or @shared_keys(other) == (old self).shared_keys(other)
   }
 
-  claim @key_of(id) is some(awaited) and shared.has(awaited)
-  claim @key_of(id) == key
+  claim @key_of(rank) is some(awaited) and shared.has(awaited)
+  claim @key_of(rank) == key
     or ((old self).leader_of(shared) is some(leader)
-      and leader < id
-      and @key_of(id) == (old self).key_of(leader))
+      and leader < rank
+      and @key_of(rank) == (old self).key_of(leader))
 
-  claim every other: Id {
-    other == id
+  claim every other: Rank {
+    other == rank
       or @key_of(other) == (old self).key_of(other)
-      or (id < other
+      or (rank < other
         and (old self).key_of(other) is not none
         and (old self).shared_keys(other) is some(keys)
         and keys.has(key)
@@ -93,26 +95,26 @@ internal fn WaitingRoom.join_crowd(edit self, id: Id, shared: List<K>, key: K) -
 
   leader = @crowds.first(shared)
   if leader is none { @order.add_crowd(shared) }
-  @crowds.join(id, shared)
-  if leader is some(stronger) and stronger < id { return none }
+  @crowds.join(rank, shared)
+  if leader is some(stronger) and stronger < rank { return none }
 
-  @lines.join(id, key)
+  @lines.join(rank, key)
   @lines.leave(try leader)
 }
 
 // Takes an entry out of the room, if it's there, and returns the key that it was waiting for. If it
 // led a crowd, the next strongest takes its place in that line.
-pub fn WaitingRoom.leave(edit self, id: Id) -> K? {
-  claim result == (old self).key_of(id)
-  claim @key_of(id) is none and @shared_keys(id) is none
-  claim every other: Id {
-    other == id
+pub fn WaitingRoom.leave(edit self, rank: Rank) -> K? {
+  claim result == (old self).key_of(rank)
+  claim @key_of(rank) is none and @shared_keys(rank) is none
+  claim every other: Rank {
+    other == rank
       or (@key_of(other) == (old self).key_of(other)
         and @shared_keys(other) == (old self).shared_keys(other))
   }
 
-  shared = @crowds.leave(id) else return @lines.leave(id)
-  key = @lines.leave(id) else return @lines.key_of(@crowds.first(shared) else never)
+  shared = @crowds.leave(rank) else return @lines.leave(rank)
+  key = @lines.leave(rank) else return @lines.key_of(@crowds.first(shared) else never)
   match @crowds.first(shared) {
     some(next) => @lines.join(next, key)
     none => @order.remove_crowd(shared)

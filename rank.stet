@@ -1,0 +1,25 @@
+// A rank is an entry's priority and age, so two entries can be compared without looking either up.
+
+// Ranks sort strongest first: `a < b` means that a has the higher priority, or has the same one and
+// is older. The priority is stored inverted so that the fields' own order gives that.
+pub type Rank { inverted_priority: Int, pub readonly serial: Size }
+
+Rank is Ordered
+
+Rank is Shown {
+  fn text(self) -> Text { "#{@serial}" }
+}
+
+// Unlike negation, this inversion can't overflow.
+pub fn make_rank(priority: Int, serial: Size) -> Rank {
+  Rank { inverted_priority: -1 - priority, serial }
+}
+
+pub fn Rank.priority(self) -> Int { -1 - @inverted_priority }
+
+// Whether each rank outranks all that come after it, so that none is listed twice.
+pub spec fn is_ranked(ranks: [Rank]) -> Bool {
+  every j in 0..ranks.size {
+    every i in 0..j { ranks[i] < ranks[j] }
+  }
+}
