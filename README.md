@@ -37,7 +37,7 @@ A `MultiKeyMap<K, V>` has keys of any type that a Map's could be, as long as the
 | `get(key)`, `holder(key)` | The value, or the id, of the active entry that holds the key. |
 | `blockers(id)` | Each `key` of the entry's that a stronger entry holds, with that `holder`. It's empty for an active entry. |
 | `is_active(id)`, `has(id)` | Whether the entry holds its keys, and whether it's in the map at all. |
-| `value_of(id)`, `keys_of(id)`, `id.priority()` | What the entry was added with. |
+| `value_of(id)`, `keys_of(id)`, `priority_of(id)` | The entry's value, keys and priority, as they are now. |
 | `ids()`, `size()` | All the entries, strongest first, and their number. |
 
 - `changes.displaced` lists the entries that were active and now wait, and `changes.activated` those that are newly active. Both lists are strongest first. Act on the displaced ones first. A new entry is in `activated` if it got its keys, but a removed one is in neither list, so every listed id can be looked up.

@@ -10,13 +10,14 @@
 
 part arbiter_invariants
 
-import ./rank { Rank, is_ranked }
+import ./id { Id }
 import ./needs { Needs }
+import ./rank { Rank, is_ranked, make_rank }
 import ./rank_queue { RankQueue }
 import ./waiting_room { WaitingRoom }
 
 pub type Arbiter<K: Key + Copy + Owned> {
-  wanted: Map<Rank, Needs<K>>,
+  wanted: Map<Id, Needs<K>>,
   holders: Map<K, Rank>,
   waiting: WaitingRoom<K>,
 }
@@ -25,14 +26,15 @@ pub type Arbiter<K: Key + Copy + Owned> {
 // twice, and each that's listed is in the map.
 pub data Changes {
   // Entries that were active and are now waiting.
-  displaced: List<Rank> = [],
+  displaced: List<Id> = [],
   // Entries that are now active and weren't before. A new entry can be one.
-  activated: List<Rank> = [],
+  activated: List<Id> = [],
 }
 
 // One chain of displacements and returns: what it has done, and what's left to do.
 type Chain<K: Key + Copy + Owned> {
-  changes: Changes = Changes {},
+  displaced: List<Rank> = [],
+  activated: List<Rank> = [],
   // Keys that may be free, and whose first in line hasn't been called yet.
   loose_keys: List<K> = [],
   // Entries that have been called, and are waiting to be decided.
@@ -44,7 +46,7 @@ type Chain<K: Key + Copy + Owned> {
 }
 
 pub fn Arbiter.new() -> Arbiter<K> {
-  claim result.is_settled() and every rank: Rank { result.keys_of(rank) is none }
+  claim result.is_settled() and every id: Id { not result.has(id) }
 
   Arbiter { wanted: Map(), holders: Map(), waiting: WaitingRoom.new() }
 }
@@ -60,21 +62,48 @@ fn is_held_against<K: Key>(holders: Map<K, Rank>, key: K, rank: Rank) -> Bool {
   holders.get(key) is some(holder) and holder < rank
 }
 
-pub fn Arbiter.keys_of(self, rank: Rank) -> [K]? { (try @wanted.get(rank)).keys[..] }
+pub fn Arbiter.has(self, id: Id) -> Bool { @wanted.has(id) }
 
-pub fn Arbiter.is_active(self, rank: Rank) -> Bool { @wanted.has(rank) and not @waiting.has(rank) }
+pub fn Arbiter.keys_of(self, id: Id) -> [K]? { (try @wanted.get(id)).keys[..] }
 
-// Adds an entry under a rank that isn't in use.
-internal fn Arbiter.add(edit self, rank: Rank, take keys: List<K>) -> Changes {
-  proved require @is_settled() and @keys_of(rank) is none
-  claim @is_settled() and @differs_by(old self, result)
-  claim @keys_of(rank) == old keys
-  claim every other: Rank {
-    other == rank or @keys_of(other) == (old self).keys_of(other)
+pub fn Arbiter.priority_of(self, id: Id) -> Int? { @wanted.get(id)?.priority }
+
+pub fn Arbiter.rank_of(self, id: Id) -> Rank? { make_rank(try @priority_of(id), id) }
+
+pub fn Arbiter.is_active(self, id: Id) -> Bool {
+  @rank_of(id) is some(rank) and not @waiting.has(rank)
+}
+
+// Lists those of the given entries that are here, strongest first.
+internal fn Arbiter.ranked(self, ids: [Id]) -> List<Id> {
+  proved require ids.all_distinct(id => id)
+  claim @is_ranked(result) and every id: Id { result.has(id) == (ids.has(id) and @has(id)) }
+
+  var ranks = ids.filter_map(id => @rank_of(id))
+  ranks.sort()
+  @ids_of(ranks)
+}
+
+fn Arbiter.ids_of(self, ranks: [Rank]) -> List<Id> {
+  proved require is_ranked(ranks) and every rank in ranks { @has_rank(rank) }
+  claim @is_ranked(result) and result.size == ranks.size
+  claim every id: Id {
+    result.has(id) == (@rank_of(id) is some(rank) and ranks.has(rank))
   }
 
+  ranks.map(rank => rank.id)
+}
+
+// Adds an entry under an id that isn't in use.
+internal fn Arbiter.add(edit self, id: Id, take needs: Needs<K>) -> Changes {
+  proved require @is_settled() and not @has(id)
+  claim @is_settled() and @differs_by(old self, result)
+  claim @keys_of(id) == (old needs).keys and @priority_of(id) == (old needs).priority
+  claim every other: Id { other == id or @has_kept(old self, other) }
+
+  rank = make_rank(needs.priority, id)
   var chain = Chain<K> { before: proof_only(self), latest: rank }
-  @wanted[rank] = Needs.new(keys)
+  @wanted[id] = needs
   match @blocked_key(rank, []) {
     some(key) => @waiting.join(rank, key)
     none => @activate(rank, edit chain)
@@ -83,20 +112,19 @@ internal fn Arbiter.add(edit self, rank: Rank, take keys: List<K>) -> Changes {
   @follow(chain)
 }
 
-internal fn Arbiter.remove(edit self, rank: Rank) -> Changes {
-  proved require @is_settled() and @keys_of(rank) is not none
+internal fn Arbiter.remove(edit self, id: Id) -> Changes {
+  proved require @is_settled() and @has(id)
   claim @is_settled() and @differs_by(old self, result)
-  claim @keys_of(rank) is none
-  claim every other: Rank {
-    other == rank or @keys_of(other) == (old self).keys_of(other)
-  }
+  claim not @has(id)
+  claim every other: Id { other == id or @has_kept(old self, other) }
 
+  rank = @rank_of(id) else never
   var chain = Chain<K> { before: proof_only(self), latest: rank }
   if @waiting.leave(rank) is none {
-    release(edit @holders, @wanted[rank].keys, edit chain.loose_keys)
+    release(edit @holders, @wanted[id].keys, edit chain.loose_keys)
   }
 
-  @wanted.swap_remove(rank)
+  @wanted.swap_remove(id)
   @follow(chain)
 }
 
@@ -109,7 +137,7 @@ fn Arbiter.follow(edit self, take chain: Chain<K>) -> Changes {
   loop {
     // Each turn starts with every entry decided, and ends at a weaker one than the last.
     invariant @is_mid_chain(chain) and @is_decided(chain, chain.latest)
-    decreases (chain.latest.priority() - Int.min_value(), Int.max_value() - chain.latest.serial)
+    decreases (chain.latest.priority() - Int.min_value(), Int.max_value() - chain.latest.id.serial)
 
     @call_lines(edit chain)
     rank = chain.called.first() else break
@@ -119,8 +147,8 @@ fn Arbiter.follow(edit self, take chain: Chain<K>) -> Changes {
     @retry(rank, edit chain)
   }
 
-  chain.changes.displaced.sort()
-  chain.changes
+  chain.displaced.sort()
+  Changes { displaced: @ids_of(chain.displaced), activated: @ids_of(chain.activated) }
 }
 
 // Calls the first in line for each loose key that's still free.
@@ -174,10 +202,10 @@ fn Arbiter.retry(edit self, rank: Rank, edit chain: Chain<K>) {
 // led. One of those may no longer matter, and would keep it out of a larger crowd for good. So the
 // last of a crowd always starts over, and any other leader does now and then.
 fn Arbiter.should_start_over(edit self, rank: Rank, shared: List<K>, key: K) -> Bool {
-  proved require @wanted.has(rank)
+  proved require @has_rank(rank)
   claim identical(self, Arbiter { ..old self, wanted: @wanted }) and @has_same_entries(old self)
 
-  @waiting.leader_of(shared) is none or (shared.has(key) and @wanted[rank].count_move())
+  @waiting.leader_of(shared) is none or (shared.has(key) and @wanted[rank.id].count_move())
 }
 
 fn Arbiter.wait_in_crowd(edit self, rank: Rank, shared: List<K>, key: K, edit chain: Chain<K>) {
@@ -195,7 +223,7 @@ fn Arbiter.wait_in_crowd(edit self, rank: Rank, shared: List<K>, key: K, edit ch
 
 // Returns one of an entry's keys that a stronger entry holds, and one of `preferred` if it can.
 fn Arbiter.blocked_key(edit self, rank: Rank, preferred: [K]) -> K? {
-  proved require @wanted.has(rank) and every key in preferred { @wants(rank, key) }
+  proved require @has_rank(rank) and every key in preferred { @wants(rank, key) }
   claim identical(self, Arbiter { ..old self, wanted: @wanted }) and @has_same_entries(old self)
   claim match result {
     some(key) => @wants(rank, key) and @stronger_holder(key, rank) is not none
@@ -205,7 +233,7 @@ fn Arbiter.blocked_key(edit self, rank: Rank, preferred: [K]) -> K? {
   }
 
   if preferred.first_where(key => is_held_against(@holders, key, rank)) is some(key) { return key }
-  @wanted[rank].find_next(key => is_held_against(@holders, key, rank))
+  @wanted[rank.id].find_next(key => is_held_against(@holders, key, rank))
 }
 
 // Gives an entry all of its keys, and displaces their weaker holders.
@@ -220,17 +248,17 @@ fn Arbiter.activate(edit self, rank: Rank, edit chain: Chain<K>) {
   claim @has_same_entries(old self)
   claim chain.latest == rank and identical(chain.before, (old chain).before)
 
-  for at in 0..@wanted[rank].keys.size {
+  for at in 0..@wanted[rank.id].keys.size {
     invariant @is_mid_chain(chain) and @is_undecided(chain)
     invariant identical(@wanted, old @wanted)
     invariant chain.latest == rank and identical(chain.before, (old chain).before)
-    invariant every other in @wanted[rank].keys { @stronger_holder(other, rank) is none }
-    invariant every taken in @wanted[rank].keys[..at] { @holder(taken) == rank }
+    invariant every other in @wanted[rank.id].keys { @stronger_holder(other, rank) is none }
+    invariant every taken in @wanted[rank.id].keys[..at] { @holder(taken) == rank }
 
-    @take_key(rank, @wanted[rank].keys[at], edit chain)
+    @take_key(rank, @wanted[rank.id].keys[at], edit chain)
   }
 
-  chain.changes.activated.push(rank)
+  chain.activated.push(rank)
 }
 
 fn Arbiter.take_key(edit self, rank: Rank, key: K, edit chain: Chain<K>) {
@@ -247,9 +275,9 @@ fn Arbiter.take_key(edit self, rank: Rank, key: K, edit chain: Chain<K>) {
   claim chain.latest == rank and identical(chain.before, (old chain).before)
 
   if @holder(key) is some(weaker) and rank < weaker {
-    release(edit @holders, @wanted[weaker].keys, edit chain.loose_keys)
+    release(edit @holders, @wanted[weaker.id].keys, edit chain.loose_keys)
     @waiting.join(weaker, key)
-    chain.changes.displaced.push(weaker)
+    chain.displaced.push(weaker)
   }
 
   @holders[key] = rank

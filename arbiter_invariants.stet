@@ -4,12 +4,32 @@ part of arbiter
 
 // ## Between changes
 
+// Whether this is an entry's rank now.
+spec fn Arbiter.has_rank(self, rank: Rank) -> Bool { @priority_of(rank.id) == rank.priority() }
+
 pub spec fn Arbiter.wants(self, rank: Rank, key: K) -> Bool {
-  @wanted.get(rank) is some(needs) and needs.keys.has(key)
+  @has_rank(rank) and @wanted.get(rank.id) is some(needs) and needs.keys.has(key)
 }
 
-spec fn Arbiter.has_same_entries(self, before: Arbiter<K>) -> Bool {
-  every rank: Rank { @keys_of(rank) == before.keys_of(rank) }
+// Whether both entries are here, and the first is the stronger.
+pub spec fn Arbiter.outranks(self, a: Id, b: Id) -> Bool {
+  @rank_of(a) is some(stronger) and @rank_of(b) is some(weaker) and stronger < weaker
+}
+
+// Whether each entry outranks all that come after it, so that none is listed twice.
+pub spec fn Arbiter.is_ranked(self, ids: [Id]) -> Bool {
+  every j in 0..ids.size {
+    every i in 0..j { @outranks(ids[i], ids[j]) }
+  }
+}
+
+// Whether an entry has the keys and the priority that it had before, or is still absent.
+pub spec fn Arbiter.has_kept(self, before: Arbiter<K>, id: Id) -> Bool {
+  @keys_of(id) == before.keys_of(id) and @priority_of(id) == before.priority_of(id)
+}
+
+pub spec fn Arbiter.has_same_entries(self, before: Arbiter<K>) -> Bool {
+  every id: Id { @has_kept(before, id) }
 }
 
 pub spec fn Arbiter.is_settled(self) -> Bool {
@@ -20,9 +40,10 @@ pub spec fn Arbiter.is_settled(self) -> Bool {
 
 // Whether `changes` lists just what has changed since `before`, strongest first.
 pub spec fn Arbiter.differs_by(self, before: Arbiter<K>, changes: Changes) -> Bool {
-  is_ranked(changes.displaced)
-    and is_ranked(changes.activated)
-    and every rank: Rank { @is_reported(before, changes, rank) }
+  @is_ranked(changes.displaced) and @is_ranked(changes.activated) and every id: Id {
+    changes.activated.has(id) == (@is_active(id) and not before.is_active(id))
+      and changes.displaced.has(id) == (before.is_active(id) and @has(id) and not @is_active(id))
+  }
 }
 
 // Only an active entry holds a key, and only a weaker one stands in the key's line. Both want it.
@@ -49,39 +70,41 @@ spec fn Arbiter.holds_all_if_active(self, rank: Rank) -> Bool {
   }
 }
 
-spec fn Arbiter.is_reported(self, before: Arbiter<K>, changes: Changes, rank: Rank) -> Bool {
-  changes.activated.has(rank) == (@is_active(rank) and not before.is_active(rank))
-    and changes.displaced.has(rank) == (@waiting.has(rank) and before.is_active(rank))
-}
-
 // ## Partway through a chain
 
 // This says nothing of whether the chain's latest entry has been decided.
 spec fn Arbiter.is_mid_chain(self, chain: Chain<K>) -> Bool {
   @is_orderly()
     and (every rank: Rank { rank == chain.latest or @is_decided(chain, rank) })
-    and chain.changes.displaced.all_distinct(rank => rank)
-    and is_ranked(chain.changes.activated)
+    and chain.displaced.all_distinct(rank => rank)
+    and is_ranked(chain.activated)
     and @is_final_so_far(chain)
     and @has_called_rightly(chain)
     and @has_called_all(chain.called, chain.loose_keys)
 }
 
 spec fn Arbiter.is_decided(self, chain: Chain<K>, rank: Rank) -> Bool {
-  @holds_all_if_active(rank) and @is_reported(chain.before, chain.changes, rank)
+  @holds_all_if_active(rank) and @is_reported(chain, rank)
+}
+
+spec fn Arbiter.is_reported(self, chain: Chain<K>, rank: Rank) -> Bool {
+  was_active = chain.before.is_active(rank.id)
+  chain.activated.has(rank) == (@has_rank(rank) and not @waiting.has(rank) and not was_active)
+    and chain.displaced.has(rank) == (@waiting.has(rank) and was_active)
 }
 
 // The latest entry wasn't active, is in no line, and hasn't been reported.
 spec fn Arbiter.is_undecided(self, chain: Chain<K>) -> Bool {
-  @is_active(chain.latest)
-    and not chain.before.is_active(chain.latest)
-    and not chain.changes.activated.has(chain.latest)
-    and not chain.changes.displaced.has(chain.latest)
+  @has_rank(chain.latest)
+    and not @waiting.has(chain.latest)
+    and not chain.before.is_active(chain.latest.id)
+    and not chain.activated.has(chain.latest)
+    and not chain.displaced.has(chain.latest)
 }
 
 // Nothing that the chain has done can be undone by the weaker entries that it has yet to reach.
 spec fn Arbiter.is_final_so_far(self, chain: Chain<K>) -> Bool {
-  (every rank in chain.changes.activated { rank <= chain.latest }) and every rank: Rank {
+  (every rank in chain.activated { rank <= chain.latest }) and every rank: Rank {
     if @waiting.key_of(rank) is some(key) {
       match @holder(key) {
         some(holder) => holder <= chain.latest or chain.was_waiting(rank, key)
@@ -94,9 +117,9 @@ spec fn Arbiter.is_final_so_far(self, chain: Chain<K>) -> Bool {
 // Whether an entry was waiting for this key when the chain began, and an active entry held it.
 spec fn Chain.was_waiting(self, rank: Rank, key: K) -> Bool {
   @before.waiting.key_of(rank) == key
-    and not @before.is_active(rank)
+    and not @before.is_active(rank.id)
     and @before.holder(key) is some(holder)
-    and @before.is_active(holder)
+    and @before.is_active(holder.id)
 }
 
 // Whether the chain has removed or displaced the holder of the key that an entry was waiting for.

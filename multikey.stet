@@ -6,11 +6,12 @@
 pub module
 
 import ./arbiter as arbitration { Arbiter }
-import ./rank as ranking { is_ranked }
+import ./id as entry_id
+import ./needs { Needs }
 
-// Names an entry of the map that returned it, and is never reused by that map. Ids sort strongest
-// first, and `id.priority()` is the entry's priority.
-pub type Id = ranking.Rank
+// Names an entry of the map that returned it, and is never reused by that map. Ids sort oldest
+// first.
+pub type Id = entry_id.Id
 
 // The entries that a call `displaced`, and those that it `activated`. Each list is strongest first.
 // These are net changes, and every id in them is still in the map.
@@ -31,7 +32,7 @@ pub type MultiKeyMap<K: Key + Copy + Owned, V: Owned> {
   next_serial: Size,
 }
   claim @arbiter.is_settled()
-  claim every id: Id { @values.has(id) == (@arbiter.keys_of(id) is not none) }
+  claim every id: Id { @values.has(id) == @arbiter.has(id) }
   claim every id, _ in @values { id.serial < @next_serial }
 
 pub fn MultiKeyMap.new() -> MultiKeyMap<K, V> {
@@ -44,7 +45,7 @@ pub fn MultiKeyMap.new() -> MultiKeyMap<K, V> {
 // entry. A key that's given twice counts once.
 pub fn MultiKeyMap.add(edit self, keys: [K], priority: Int, take value: V) -> Added {
   claim @has(result.id) and not (old self).has(result.id)
-  claim result.id.priority() == priority and identical(@value_of(result.id), some(old value))
+  claim @priority_of(result.id) == priority and identical(@value_of(result.id), some(old value))
   claim every key: K { @needs(result.id, key) == keys.has(key) }
   claim @keys_of(result.id) is some(kept) and is_in_order_of_mention(kept, keys)
   claim result.id.serial == (old self).add_count() and @add_count() == (old self).add_count() + 1
@@ -56,10 +57,10 @@ pub fn MultiKeyMap.add(edit self, keys: [K], priority: Int, take value: V) -> Ad
   claim @differs_by(old self, result.changes)
   claim terminates
 
-  id = ranking.make_rank(priority, @next_serial)
+  id = entry_id.make_id(@next_serial)
   @next_serial += 1
   @values[id] = value
-  Added { id, changes: @arbiter.add(id, without_repeats(keys)) }
+  Added { id, changes: @arbiter.add(id, Needs.new(without_repeats(keys), priority)) }
 }
 
 fn without_repeats<K: Key + Copy>(keys: [K]) -> List<K> {
@@ -94,10 +95,10 @@ pub fn MultiKeyMap.has(self, id: Id) -> Bool { @values.has(id) }
 pub fn MultiKeyMap.size(self) -> Size { @values.size }
 
 // Lists the entries, both active and waiting, strongest first.
-pub fn MultiKeyMap.ids(self) -> List<Id> { @values.keys().sorted() }
+pub fn MultiKeyMap.ids(self) -> List<Id> { @arbiter.ranked(@values.keys()) }
 
 // Returns the active entry that holds a key.
-pub fn MultiKeyMap.holder(self, key: K) -> Id? { @arbiter.holder(key) }
+pub fn MultiKeyMap.holder(self, key: K) -> Id? { @arbiter.holder(key)?.id }
 
 // Returns the value of the active entry that holds a key, to read or to edit in place.
 pub fn MultiKeyMap.get(self, key: K) -> edit V? { @values.get(try @holder(key)) }
@@ -107,6 +108,9 @@ pub fn MultiKeyMap.value_of(self, id: Id) -> edit V? { @values.get(id) }
 
 // Returns the keys that an entry needs, whether or not it holds them.
 pub fn MultiKeyMap.keys_of(self, id: Id) -> [K]? { @arbiter.keys_of(id) }
+
+// Returns the priority that an entry has now.
+pub fn MultiKeyMap.priority_of(self, id: Id) -> Int? { @arbiter.priority_of(id) }
 
 // Whether an entry holds its keys. It doesn't if it's waiting, or isn't in the map.
 pub fn MultiKeyMap.is_active(self, id: Id) -> Bool { @arbiter.is_active(id) }
@@ -122,17 +126,18 @@ pub fn MultiKeyMap.blockers(self, id: Id) -> List<Blocker<K>>? {
       found.has(blocker)
         == (@needs(id, blocker.key)
           and @holder(blocker.key) == blocker.holder
-          and blocker.holder < id)
+          and @outranks(blocker.holder, id))
     }
   }
 
   claim if result is some(found) and @keys_of(id) is some(needed) {
     found.map(blocker => blocker.key)
-      == needed.filter(key => @holder(key) is some(holder) and holder < id)
+      == needed.filter(key => @holder(key) is some(holder) and @outranks(holder, id))
   }
 
   keys = try @keys_of(id)
-  keys.filter_map(key => Blocker { key, holder: try @arbiter.stronger_holder(key, id) })
+  rank = try @arbiter.rank_of(id)
+  keys.filter_map(key => Blocker { key, holder: (try @arbiter.stronger_holder(key, rank)).id })
 }
 
 // The claims above are written in terms of these definitions, which are never compiled.
@@ -156,14 +161,31 @@ pub spec fn MultiKeyMap.needs(self, id: Id, key: K) -> Bool {
   @keys_of(id) is some(keys) and keys.has(key)
 }
 
-// Whether an entry has the keys and the value that it had before, or is still absent.
+// Whether both entries are in the map, and the first has the higher priority, or has the same one
+// and is older.
+pub spec fn MultiKeyMap.outranks(self, a: Id, b: Id) -> Bool {
+  @priority_of(a) is some(first)
+    and @priority_of(b) is some(second)
+    and (first > second or (first == second and a.serial < b.serial))
+}
+
+// Whether each entry outranks all that come after it, so that none is listed twice.
+pub spec fn MultiKeyMap.is_ranked(self, ids: [Id]) -> Bool {
+  every j in 0..ids.size {
+    every i in 0..j { @outranks(ids[i], ids[j]) }
+  }
+}
+
+// Whether an entry has the keys, the priority and the value that it had before, or is still absent.
 pub spec fn MultiKeyMap.has_kept(self, before: MultiKeyMap<K, V>, id: Id) -> Bool {
-  @keys_of(id) == before.keys_of(id) and identical(@value_of(id), before.value_of(id))
+  @keys_of(id) == before.keys_of(id)
+    and @priority_of(id) == before.priority_of(id)
+    and identical(@value_of(id), before.value_of(id))
 }
 
 // Whether `changes` lists just the entries that were activated or displaced, in order.
 pub spec fn MultiKeyMap.differs_by(self, before: MultiKeyMap<K, V>, changes: Changes) -> Bool {
-  is_ranked(changes.activated) and is_ranked(changes.displaced) and every id: Id {
+  @is_ranked(changes.activated) and @is_ranked(changes.displaced) and every id: Id {
     changes.activated.has(id) == (@is_active(id) and not before.is_active(id))
       and changes.displaced.has(id) == (before.is_active(id) and @has(id) and not @is_active(id))
   }

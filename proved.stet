@@ -4,17 +4,12 @@
 
 import ./multikey { Id, MultiKeyMap }
 
-// An id's serial is the number of entries that were added before it.
-spec fn outranks(a: Id, b: Id) -> Bool {
-  a.priority() > b.priority() or (a.priority() == b.priority() and a.serial < b.serial)
-}
-
 spec fn clashes<K: Key + Copy + Owned, V: Owned>(map: MultiKeyMap<K, V>, a: Id, b: Id) -> Bool {
   any key: K { map.needs(a, key) and map.needs(b, key) }
 }
 
-// The package's other claims compare ids with `<`.
-pub proof fn ids_sort_by_priority_and_then_age(a: Id, b: Id) { claim (a < b) == outranks(a, b) }
+// An id's serial is the number of entries that were added before it.
+pub proof fn ids_sort_oldest_first(a: Id, b: Id) { claim (a < b) == (a.serial < b.serial) }
 
 pub proof fn no_key_has_two_active_holders<K: Key + Copy + Owned, V: Owned>(
   map: MultiKeyMap<K, V>,
@@ -49,7 +44,7 @@ pub proof fn a_waiting_entry_is_blocked_by_a_stronger_one<K: Key + Copy + Owned,
 ) {
   require map.has(id), not map.is_active(id)
   claim any other: Id {
-    map.is_active(other) and outranks(other, id) and clashes(map, other, id)
+    map.is_active(other) and map.outranks(other, id) and clashes(map, other, id)
   }
 
   // Its first blocker is one.
@@ -71,9 +66,7 @@ spec fn taken_in_turn<K: Key + Copy + Owned, V: Owned>(
 
 // Whether `order` is all of the map's entries, by priority and then age.
 spec fn is_ranking<K: Key + Copy + Owned, V: Owned>(map: MultiKeyMap<K, V>, order: [Id]) -> Bool {
-  (every id: Id { order.has(id) == map.has(id) }) and every j in 0..order.size {
-    every i in 0..j { outranks(order[i], order[j]) }
-  }
+  (every id: Id { order.has(id) == map.has(id) }) and map.is_ranked(order)
 }
 
 pub proof fn the_active_entries_are_those_taken_in_turn<K: Key + Copy + Owned, V: Owned>(
@@ -146,6 +139,7 @@ spec fn is_same_but_for_a_value<K: Key + Copy + Owned, V: Owned>(
 ) -> Bool {
   every id: Id {
     map.keys_of(id) == before.keys_of(id)
+      and map.priority_of(id) == before.priority_of(id)
       and map.is_active(id) == before.is_active(id)
       and (id == edited or map.has_kept(before, id))
   }

@@ -1,19 +1,15 @@
 // A rank is an entry's priority and age, so two entries can be compared without looking either up.
 
+import ./id { Id }
+
 // Ranks sort strongest first: `a < b` means that a has the higher priority, or has the same one and
 // is older. The priority is stored inverted so that the fields' own order gives that.
-pub type Rank { inverted_priority: Int, pub readonly serial: Size }
+pub type Rank { inverted_priority: Int, pub readonly id: Id }
 
 Rank is Ordered
 
-Rank is Shown {
-  fn text(self) -> Text { "#{@serial}" }
-}
-
 // Unlike negation, this inversion can't overflow.
-pub fn make_rank(priority: Int, serial: Size) -> Rank {
-  Rank { inverted_priority: -1 - priority, serial }
-}
+pub fn make_rank(priority: Int, id: Id) -> Rank { Rank { inverted_priority: -1 - priority, id } }
 
 pub fn Rank.priority(self) -> Int { -1 - @inverted_priority }
 

@@ -1,9 +1,10 @@
+import ./id { make_id }
 import ./rank { make_rank }
 
 test "the strongest entry in a line is first, whenever it joined" {
-  weak = make_rank(1, 0)
-  strong = make_rank(2, 1)
-  elsewhere = make_rank(3, 2)
+  weak = make_rank(1, make_id(0))
+  strong = make_rank(2, make_id(1))
+  elsewhere = make_rank(3, make_id(2))
   var waiting = WaitingLines<Text>.new()
   waiting.join(weak, "room")
   waiting.join(strong, "room")
@@ -18,7 +19,7 @@ test "the strongest entry in a line is first, whenever it joined" {
 
 test "a line is dropped when its last entry leaves" {
   var waiting = WaitingLines<Text>.new()
-  waiting.join(make_rank(1, 0), "room")
-  _ = waiting.leave(make_rank(1, 0))
+  waiting.join(make_rank(1, make_id(0)), "room")
+  _ = waiting.leave(make_rank(1, make_id(0)))
   expect waiting.first("room") is none and waiting.lines.is_empty()
 }

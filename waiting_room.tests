@@ -1,9 +1,12 @@
+import ./id { make_id }
 import ./rank { make_rank }
 
 const both: List<Text> = ["room", "projector"]
 
 test "a crowd waits wherever its strongest member does" {
-  (strong, middle, weak) = (make_rank(3, 0), make_rank(2, 1), make_rank(1, 2))
+  strong = make_rank(3, make_id(0))
+  middle = make_rank(2, make_id(1))
+  weak = make_rank(1, make_id(2))
   var waiting = WaitingRoom<Text>.new()
   expect waiting.join_crowd(middle, both, "room") is none
   expect waiting.join_crowd(weak, both, "projector") is none
@@ -15,7 +18,9 @@ test "a crowd waits wherever its strongest member does" {
 }
 
 test "the next in a crowd takes its leader's place in line, at its own rank" {
-  (strong, middle, weak) = (make_rank(3, 0), make_rank(2, 1), make_rank(1, 2))
+  strong = make_rank(3, make_id(0))
+  middle = make_rank(2, make_id(1))
+  weak = make_rank(1, make_id(2))
   var waiting = WaitingRoom<Text>.new()
   for rank in [strong, weak] { _ = waiting.join_crowd(rank, both, "room") }
   waiting.join(middle, "room")
@@ -28,7 +33,7 @@ test "the next in a crowd takes its leader's place in line, at its own rank" {
 }
 
 test "an entry can leave from behind its leader" {
-  (strong, weak) = (make_rank(2, 0), make_rank(1, 1))
+  (strong, weak) = (make_rank(2, make_id(0)), make_rank(1, make_id(1)))
   var waiting = WaitingRoom<Text>.new()
   for rank in [strong, weak] { _ = waiting.join_crowd(rank, both, "room") }
   expect waiting.leave(weak) == "room"
@@ -36,7 +41,7 @@ test "an entry can leave from behind its leader" {
 }
 
 test "a shared key is forgotten when its last crowd has gone" {
-  ranks = [make_rank(1, 0), make_rank(3, 1), make_rank(2, 2)]
+  ranks = [make_rank(1, make_id(0)), make_rank(3, make_id(1)), make_rank(2, make_id(2))]
   var waiting = WaitingRoom<Text>.new()
   for rank in ranks[..2] { _ = waiting.join_crowd(rank, both, "room") }
   _ = waiting.join_crowd(ranks[2], ["room", "piano"], "room")

@@ -108,7 +108,8 @@ fn main() {
   var map = MultiKeyMap<Text, Text>.new()
   talk = map.add(["room"], 1, "talk").id
   Console.print("{map.get("room") else "free"} {map.value_of(talk) else "gone"}")  // talk talk
-  Console.print("{map.has(talk)} {map.is_active(talk)} {talk.priority()}")         // true true 1
+  Console.print("{map.has(talk)} {map.is_active(talk)}")                           // true true
+  Console.print("{map.priority_of(talk) else 0}")                                  // 1
   Console.print("{map.ids()} {map.size()} {map.holder("room") == talk}")           // [#0] 1 true
   Console.print("{map.keys_of(talk) else []} {map.blockers(talk) == []}")          // ["room"] true
   Console.print(map.remove(talk)?.value else "gone")                               // talk

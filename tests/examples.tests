@@ -29,7 +29,7 @@ test "the highest and lowest priorities compare like any others" {
   var map = new_map()
   _ = map.add(["room"], Int.min_value(), "lowest")
   highest = map.add(["room"], Int.max_value(), "highest").id
-  expect map.get("room") == "highest" and highest.priority() == Int.max_value()
+  expect map.get("room") == "highest" and map.priority_of(highest) == Int.max_value()
 }
 
 test "a displaced entry's other keys go to those who were waiting for them" {
@@ -151,7 +151,7 @@ test "a removed entry is gone for good, even if it was waiting" {
 
   again = map.add(["room"], 1, "talk").id
   expect map.remove(talk) is none and map.value_of(talk) is none and map.keys_of(talk) is none
-  expect not map.is_active(talk) and map.ids() == [again]
+  expect map.priority_of(talk) is none and not map.is_active(talk) and map.ids() == [again]
 }
 
 test "a chain is reported from end to end, and so is its undoing" {

@@ -56,7 +56,7 @@ fn Pair.add(edit self, keys: [Int], priority: Int) {
   value = @issued.size
   before = @active_ids()
   Added { id, changes } = @map.add(keys.map(key => @key_for(key)), priority, @value_for(value))
-  expect not @issued.has(id) and id.priority() == priority and id.serial == @issued.size
+  expect @issued.all(earlier => earlier < id) and id.serial == @issued.size
   @issued.push(id)
   @entries.push(Entry { id, keys, priority, value })
   @expect_changes(changes, before)
@@ -90,6 +90,7 @@ fn Pair.expect_agreement(self) {
   for entry in @entries {
     expect @map.has(entry.id) and @map.is_active(entry.id) == active.has(entry)
     expect @map.value_of(entry.id) == @value_for(entry.value)
+    expect @map.priority_of(entry.id) == entry.priority
     expect @map.keys_of(entry.id) == first_mentions(entry.keys).map(key => @key_for(key))
     expect @map.blockers(entry.id) == blockers_among(active, entry).map(blocker => {
       Blocker { key: @key_for(blocker.key), holder: blocker.holder }
