@@ -6,13 +6,14 @@
 // away by the same keys form a crowd, which is tried and moved as one.
 //
 // A decision can only affect weaker entries. So a chain decides its entries strongest first, and
-// never has to undo a decision.
+// never has to undo a decision. An amended entry gives up its keys, and is decided again when the
+// chain gets to its new rank, so nobody weaker can take them in between.
 
 part arbiter_invariants
 
 import ./id { Id }
 import ./needs { Needs }
-import ./rank { Rank, is_ranked, make_rank }
+import ./rank { Rank, is_ranked, make_rank, top_rank }
 import ./rank_queue { RankQueue }
 import ./waiting_room { WaitingRoom }
 
@@ -22,14 +23,18 @@ pub type Arbiter<K: Key + Copy + Owned> {
   waiting: WaitingRoom<K>,
 }
 
-// The net effect of adding or removing an entry. Both lists are strongest first. No entry is listed
-// twice, and each that's listed is in the map.
+// The net effect of a change. Each list is strongest first, by the priorities after the change. No
+// entry is listed twice, and each that's listed is in the map.
 pub data Changes {
   // Entries that were active and are now waiting.
   displaced: List<Id> = [],
   // Entries that are now active and weren't before. A new entry can be one.
   activated: List<Id> = [],
+  // Entries that were active, still are, and now hold a different set of keys.
+  rekeyed: List<Id> = [],
 }
+
+pub data Replaced<K: Key + Copy + Owned> { previous: Needs<K>?, changes: Changes }
 
 // One chain of displacements and returns: what it has done, and what's left to do.
 type Chain<K: Key + Copy + Owned> {
@@ -41,8 +46,10 @@ type Chain<K: Key + Copy + Owned> {
   called: RankQueue = RankQueue.new(),
   // How things stood when the chain began.
   before: ProofOnly<Arbiter<K>>,
-  // The entry that the chain has got to. Those that outrank it won't change again.
-  latest: Rank,
+  // The entry that's being added, amended or removed.
+  subject: ProofOnly<Id>,
+  // The rank that the chain has got to. Entries that outrank it won't change again.
+  latest: Rank = top_rank(),
 }
 
 pub fn Arbiter.new() -> Arbiter<K> {
@@ -74,6 +81,14 @@ pub fn Arbiter.is_active(self, id: Id) -> Bool {
   @rank_of(id) is some(rank) and not @waiting.has(rank)
 }
 
+// Whether an entry is active, and holds a different set of keys from these.
+pub fn Arbiter.holds_other_than(self, id: Id, keys: [K]) -> Bool {
+  claim result == (@is_active(id) and @keys_of(id) is some(held) and not is_same_set(held, keys))
+
+  held = @keys_of(id) else return false
+  @is_active(id) and held != keys and Set.of(held) != Set.of(keys)
+}
+
 // Lists those of the given entries that are here, strongest first.
 internal fn Arbiter.ranked(self, ids: [Id]) -> List<Id> {
   proved require ids.all_distinct(id => id)
@@ -94,45 +109,68 @@ fn Arbiter.ids_of(self, ranks: [Rank]) -> List<Id> {
   ranks.map(rank => rank.id)
 }
 
-// Adds an entry under an id that isn't in use.
-internal fn Arbiter.add(edit self, id: Id, take needs: Needs<K>) -> Changes {
-  proved require @is_settled() and not @has(id)
-  claim @is_settled() and @differs_by(old self, result)
-  claim @keys_of(id) == (old needs).keys and @priority_of(id) == (old needs).priority
+// Gives an entry new needs, and returns those that it had. None means that it isn't here, so this
+// adds, amends and removes.
+internal fn Arbiter.put(edit self, id: Id, take needs: Needs<K>?) -> Replaced<K> {
+  proved require @is_settled()
+  claim @is_settled() and @differs_by(old self, result.changes)
+  claim @has_needs(id, old needs) and (old self).has_needs(id, result.previous)
   claim every other: Id { other == id or @has_kept(old self, other) }
+
+  var chain = Chain<K> { before: proof_only(self), subject: proof_only(id) }
+  (previous, was_active) = @withdraw(id, edit chain)
+  if take needs is some(next) {
+    @follow(edit chain, until: make_rank(next.priority, id))
+    @enter(id, next, was_active, edit chain)
+  }
+
+  @follow(edit chain)
+  var changes = @report(chain)
+  if was_active and previous is some(held) and @holds_other_than(id, held.keys) {
+    changes.rekeyed.push(id)
+  }
+
+  Replaced { previous, changes }
+}
+
+// Takes an entry out, if it's here. Returns its needs, and whether it was active.
+fn Arbiter.withdraw(edit self, id: Id, edit chain: Chain<K>) -> (Needs<K>?, Bool) {
+  proved require @is_settled() and @is_mid_chain(chain) and @is_decided(chain, chain.latest)
+  proved require identical(chain.before, self) and chain.latest == top_rank()
+  proved require every rank: Rank { not chain.called.has(rank) }
+  claim @is_mid_chain(chain) and @is_decided(chain, chain.latest)
+  claim (old self).has_needs(id, result.0) and result.1 == (old self).is_active(id)
+  claim not @has(id) and every other: Id { other == id or @has_kept(old self, other) }
+  claim identical(chain, Chain { ..old chain, loose_keys: chain.loose_keys })
+
+  needs = @wanted.swap_remove(id) else return (none, false)
+  was_active = @waiting.leave(make_rank(needs.priority, id)) is none
+  if was_active { release(edit @holders, needs.keys, edit chain.loose_keys) }
+  (needs, was_active)
+}
+
+// Puts an entry in and decides it, once the chain has decided all that outrank it.
+fn Arbiter.enter(edit self, id: Id, take needs: Needs<K>, was_active: Bool, edit chain: Chain<K>) {
+  proved require not @has(id) and was_active == chain.before.is_active(id)
+  proved require @has_followed(chain, make_rank(needs.priority, id))
+  claim @is_mid_chain(chain) and @is_decided(chain, chain.latest)
+  claim @has_needs(id, old needs) and every other: Id { other == id or @has_kept(old self, other) }
+  claim chain.has_same_start(old chain)
 
   rank = make_rank(needs.priority, id)
-  var chain = Chain<K> { before: proof_only(self), latest: rank }
+  chain.latest = rank
   @wanted[id] = needs
-  match @blocked_key(rank, []) {
-    some(key) => @waiting.join(rank, key)
-    none => @activate(rank, edit chain)
-  }
-
-  @follow(chain)
+  key = @blocked_key(rank, []) else return @activate(rank, edit chain, was_active)
+  @waiting.join(rank, key)
+  if was_active { chain.displaced.push(rank) }
 }
 
-internal fn Arbiter.remove(edit self, id: Id) -> Changes {
-  proved require @is_settled() and @has(id)
-  claim @is_settled() and @differs_by(old self, result)
-  claim not @has(id)
-  claim every other: Id { other == id or @has_kept(old self, other) }
-
-  rank = @rank_of(id) else never
-  var chain = Chain<K> { before: proof_only(self), latest: rank }
-  if @waiting.leave(rank) is none {
-    release(edit @holders, @wanted[id].keys, edit chain.loose_keys)
-  }
-
-  @wanted.swap_remove(id)
-  @follow(chain)
-}
-
-// Decides each entry that the chain reaches, strongest first.
-fn Arbiter.follow(edit self, take chain: Chain<K>) -> Changes {
+// Decides each entry that the chain reaches, strongest first, or just those that outrank `until`.
+fn Arbiter.follow(edit self, edit chain: Chain<K>, until: Rank? = none) {
   proved require @is_mid_chain(chain) and @is_decided(chain, chain.latest)
-  claim @is_settled() and @differs_by((old chain).before, result)
-  claim @has_same_entries(old self)
+  proved require if until is some(limit) { chain.latest <= limit }
+  claim @has_followed(chain, until)
+  claim @has_same_entries(old self) and chain.has_same_start(old chain)
 
   loop {
     // Each turn starts with every entry decided, and ends at a weaker one than the last.
@@ -141,11 +179,18 @@ fn Arbiter.follow(edit self, take chain: Chain<K>) -> Changes {
 
     @call_lines(edit chain)
     rank = chain.called.first() else break
+    if until is some(limit) and limit < rank { break }
 
     // A user's release doesn't use the claims, so it needs this test to see that the loop ends.
     if rank <= chain.latest { never }
     @retry(rank, edit chain)
   }
+}
+
+// Lists the entries that a finished chain has displaced and activated.
+fn Arbiter.report(self, take chain: Chain<K>) -> Changes {
+  proved require @has_followed(chain, none)
+  claim @is_settled() and @has_switched((old chain).before, result) and result.rekeyed.is_empty()
 
   chain.displaced.sort()
   Changes { displaced: @ids_of(chain.displaced), activated: @ids_of(chain.activated) }
@@ -179,7 +224,7 @@ fn Arbiter.retry(edit self, rank: Rank, edit chain: Chain<K>) {
   proved require @is_reached(chain, rank) and chain.latest < rank
   claim @is_mid_chain(chain) and @is_decided(chain, rank)
   claim @has_same_entries(old self)
-  claim chain.latest == rank and identical(chain.before, (old chain).before)
+  claim chain.latest == rank and chain.has_same_start(old chain)
 
   chain.called.remove(rank)
   chain.latest = rank
@@ -210,6 +255,7 @@ fn Arbiter.should_start_over(edit self, rank: Rank, shared: List<K>, key: K) -> 
 
 fn Arbiter.wait_in_crowd(edit self, rank: Rank, shared: List<K>, key: K, edit chain: Chain<K>) {
   proved require rank == chain.latest and @is_mid_chain(chain) and @is_undecided(chain)
+  proved require not chain.before.is_active(rank.id)
   proved require every other: K { @holder(other) != rank }
   proved require every other in shared { @wants(rank, other) }
   proved require shared.has(key) and @stronger_holder(key, rank) is not none
@@ -237,8 +283,9 @@ fn Arbiter.blocked_key(edit self, rank: Rank, preferred: [K]) -> K? {
 }
 
 // Gives an entry all of its keys, and displaces their weaker holders.
-fn Arbiter.activate(edit self, rank: Rank, edit chain: Chain<K>) {
+fn Arbiter.activate(edit self, rank: Rank, edit chain: Chain<K>, was_active: Bool = false) {
   proved require rank == chain.latest and @is_mid_chain(chain) and @is_undecided(chain)
+  proved require was_active == chain.before.is_active(rank.id)
   proved require every key: K { @holder(key) != rank }
   proved require every key: K {
     if @wants(rank, key) { @stronger_holder(key, rank) is none }
@@ -246,19 +293,19 @@ fn Arbiter.activate(edit self, rank: Rank, edit chain: Chain<K>) {
 
   claim @is_mid_chain(chain) and @is_decided(chain, rank)
   claim @has_same_entries(old self)
-  claim chain.latest == rank and identical(chain.before, (old chain).before)
+  claim chain.latest == rank and chain.has_same_start(old chain)
 
   for at in 0..@wanted[rank.id].keys.size {
     invariant @is_mid_chain(chain) and @is_undecided(chain)
     invariant identical(@wanted, old @wanted)
-    invariant chain.latest == rank and identical(chain.before, (old chain).before)
+    invariant chain.latest == rank and chain.has_same_start(old chain)
     invariant every other in @wanted[rank.id].keys { @stronger_holder(other, rank) is none }
     invariant every taken in @wanted[rank.id].keys[..at] { @holder(taken) == rank }
 
     @take_key(rank, @wanted[rank.id].keys[at], edit chain)
   }
 
-  chain.activated.push(rank)
+  if not was_active { chain.activated.push(rank) }
 }
 
 fn Arbiter.take_key(edit self, rank: Rank, key: K, edit chain: Chain<K>) {
@@ -272,7 +319,7 @@ fn Arbiter.take_key(edit self, rank: Rank, key: K, edit chain: Chain<K>) {
       or (@holder(other) is none and (old self).holder(other) != rank)
   }
 
-  claim chain.latest == rank and identical(chain.before, (old chain).before)
+  claim chain.latest == rank and chain.has_same_start(old chain)
 
   if @holder(key) is some(weaker) and rank < weaker {
     release(edit @holders, @wanted[weaker.id].keys, edit chain.loose_keys)

@@ -23,6 +23,14 @@ pub spec fn Arbiter.is_ranked(self, ids: [Id]) -> Bool {
   }
 }
 
+// Whether an entry has these keys and this priority, or for none, whether it's absent.
+pub spec fn Arbiter.has_needs(self, id: Id, needs: Needs<K>?) -> Bool {
+  match needs {
+    some(given) => @keys_of(id) == given.keys and @priority_of(id) == given.priority
+    none => not @has(id)
+  }
+}
+
 // Whether an entry has the keys and the priority that it had before, or is still absent.
 pub spec fn Arbiter.has_kept(self, before: Arbiter<K>, id: Id) -> Bool {
   @keys_of(id) == before.keys_of(id) and @priority_of(id) == before.priority_of(id)
@@ -40,6 +48,25 @@ pub spec fn Arbiter.is_settled(self) -> Bool {
 
 // Whether `changes` lists just what has changed since `before`, strongest first.
 pub spec fn Arbiter.differs_by(self, before: Arbiter<K>, changes: Changes) -> Bool {
+  @has_switched(before, changes)
+    and @is_ranked(changes.rekeyed)
+    and every id: Id { changes.rekeyed.has(id) == @is_rekeyed(before, id) }
+}
+
+pub spec fn Arbiter.is_rekeyed(self, before: Arbiter<K>, id: Id) -> Bool {
+  before.is_active(id)
+    and @is_active(id)
+    and before.keys_of(id) is some(earlier)
+    and @keys_of(id) is some(held)
+    and not is_same_set(held, earlier)
+}
+
+pub spec fn is_same_set<K: Key>(a: [K], b: [K]) -> Bool {
+  every key: K { a.has(key) == b.has(key) }
+}
+
+// Whether `changes` has the right lists of displaced and activated entries.
+spec fn Arbiter.has_switched(self, before: Arbiter<K>, changes: Changes) -> Bool {
   @is_ranked(changes.displaced) and @is_ranked(changes.activated) and every id: Id {
     changes.activated.has(id) == (@is_active(id) and not before.is_active(id))
       and changes.displaced.has(id) == (before.is_active(id) and @has(id) and not @is_active(id))
@@ -83,6 +110,22 @@ spec fn Arbiter.is_mid_chain(self, chain: Chain<K>) -> Bool {
     and @has_called_all(chain.called, chain.loose_keys)
 }
 
+// Whether the chain has decided every entry that outranks `until`, and hasn't gone past it. For
+// none, whether it has finished.
+spec fn Arbiter.has_followed(self, chain: Chain<K>, until: Rank?) -> Bool {
+  @is_mid_chain(chain)
+    and @is_decided(chain, chain.latest)
+    and chain.loose_keys.is_empty()
+    and (if until is some(limit) { chain.latest <= limit })
+    and every rank: Rank {
+      if chain.called.has(rank) { until is some(limit) and limit < rank }
+    }
+}
+
+spec fn Chain.has_same_start(self, earlier: Chain<K>) -> Bool {
+  identical(@before, earlier.before) and @subject == earlier.subject
+}
+
 spec fn Arbiter.is_decided(self, chain: Chain<K>, rank: Rank) -> Bool {
   @holds_all_if_active(rank) and @is_reported(chain, rank)
 }
@@ -93,11 +136,10 @@ spec fn Arbiter.is_reported(self, chain: Chain<K>, rank: Rank) -> Bool {
     and chain.displaced.has(rank) == (@waiting.has(rank) and was_active)
 }
 
-// The latest entry wasn't active, is in no line, and hasn't been reported.
+// The latest entry is in no line, and hasn't been reported.
 spec fn Arbiter.is_undecided(self, chain: Chain<K>) -> Bool {
   @has_rank(chain.latest)
     and not @waiting.has(chain.latest)
-    and not chain.before.is_active(chain.latest.id)
     and not chain.activated.has(chain.latest)
     and not chain.displaced.has(chain.latest)
 }
@@ -122,11 +164,12 @@ spec fn Chain.was_waiting(self, rank: Rank, key: K) -> Bool {
     and @before.is_active(holder.id)
 }
 
-// Whether the chain has removed or displaced the holder of the key that an entry was waiting for.
+// Whether the chain has removed, amended or displaced the holder of the key that an entry awaited.
 spec fn Arbiter.is_reached(self, chain: Chain<K>, rank: Rank) -> Bool {
   chain.before.waiting.key_of(rank) is some(key)
     and chain.was_waiting(rank, key)
-    and @holder(key) != chain.before.holder(key)
+    and chain.before.holder(key) is some(holder)
+    and (@holder(key) != holder or holder.id == chain.subject)
 }
 
 // Each entry that's been called is still ahead, and was waiting for a key that the chain has freed.

@@ -13,8 +13,9 @@ import ./needs { Needs }
 // first.
 pub type Id = entry_id.Id
 
-// The entries that a call `displaced`, and those that it `activated`. Each list is strongest first.
-// These are net changes, and every id in them is still in the map.
+// The entries that a call `displaced`, those that it `activated`, and those that it `rekeyed`,
+// which stayed active with a different set of keys. Each list is strongest first. These are net
+// changes, and every id in them is still in the map.
 pub type Changes = arbitration.Changes
 
 // The new entry is in `changes.activated` if it got its keys.
@@ -60,7 +61,7 @@ pub fn MultiKeyMap.add(edit self, keys: [K], priority: Int, take value: V) -> Ad
   id = entry_id.make_id(@next_serial)
   @next_serial += 1
   @values[id] = value
-  Added { id, changes: @arbiter.add(id, Needs.new(without_repeats(keys), priority)) }
+  Added { id, changes: @arbiter.put(id, Needs.new(without_repeats(keys), priority)).changes }
 }
 
 fn without_repeats<K: Key + Copy>(keys: [K]) -> List<K> {
@@ -85,7 +86,46 @@ pub fn MultiKeyMap.remove(edit self, id: Id) -> Removed<V>? {
 
   was_active = @is_active(id)
   value = try @values.swap_remove(id)
-  Removed { value, was_active, changes: @arbiter.remove(id) }
+  Removed { value, was_active, changes: @arbiter.put(id, none).changes }
+}
+
+// Gives an entry, active or waiting, new keys, a new priority or both. It keeps its id, its value,
+// its age and whatever isn't given. Returns none if it isn't in the map.
+pub fn MultiKeyMap.amend(edit self, id: Id, keys: [K]? = none, priority: Int? = none) -> Changes? {
+  claim match result {
+    some(changes) => (old self).has(id) and @differs_by(old self, changes)
+    none => not (old self).has(id) and identical(self, old self)
+  }
+
+  claim if @has(id) {
+    @priority_of(id) == (priority else (old self).priority_of(id))
+  }
+
+  claim if keys is none { @keys_of(id) == (old self).keys_of(id) }
+  claim if keys is some(named) and @keys_of(id) is some(kept) {
+    is_in_order_of_mention(kept, named) and every key: K { kept.has(key) == named.has(key) }
+  }
+
+  claim identical(@value_of(id), (old self).value_of(id))
+  claim every other: Id { other == id or @has_kept(old self, other) }
+  claim @add_count() == (old self).add_count()
+  claim terminates
+
+  needs = try amended(@arbiter, id, keys, priority)
+  @arbiter.put(id, needs).changes
+}
+
+// Returns what an entry would need after an amendment, or none if there's no such entry.
+fn amended<K: Key + Copy + Owned>(
+  arbiter: Arbiter<K>,
+  id: Id,
+  keys: [K]?,
+  priority: Int?,
+) -> Needs<K>? {
+  old_keys = try arbiter.keys_of(id)
+  old_priority = try arbiter.priority_of(id)
+  new_keys = if keys is some(named) { without_repeats(named) } else { copy old_keys }
+  Needs.new(new_keys, priority else old_priority)
 }
 
 // Whether an entry is in the map, active or waiting.
@@ -183,10 +223,21 @@ pub spec fn MultiKeyMap.has_kept(self, before: MultiKeyMap<K, V>, id: Id) -> Boo
     and identical(@value_of(id), before.value_of(id))
 }
 
-// Whether `changes` lists just the entries that were activated or displaced, in order.
+// Whether `changes` lists just the entries that were activated, displaced or rekeyed, in order.
 pub spec fn MultiKeyMap.differs_by(self, before: MultiKeyMap<K, V>, changes: Changes) -> Bool {
-  @is_ranked(changes.activated) and @is_ranked(changes.displaced) and every id: Id {
-    changes.activated.has(id) == (@is_active(id) and not before.is_active(id))
-      and changes.displaced.has(id) == (before.is_active(id) and @has(id) and not @is_active(id))
-  }
+  @is_ranked(changes.activated)
+    and @is_ranked(changes.displaced)
+    and @is_ranked(changes.rekeyed)
+    and every id: Id {
+      changes.activated.has(id) == (@is_active(id) and not before.is_active(id))
+        and changes.displaced.has(id) == (before.is_active(id) and @has(id) and not @is_active(id))
+        and changes.rekeyed.has(id) == @is_rekeyed(before, id)
+    }
+}
+
+// Whether an entry was active, still is, and has gained or lost a key.
+pub spec fn MultiKeyMap.is_rekeyed(self, before: MultiKeyMap<K, V>, id: Id) -> Bool {
+  before.is_active(id)
+    and @is_active(id)
+    and any key: K { @needs(id, key) != before.needs(id, key) }
 }

@@ -41,6 +41,12 @@ fn blockers_among(active: [Entry], entry: Entry) -> List<Blocker<Int>> {
   })
 }
 
+fn amend_among(edit entries: List<Entry>, id: Id, keys: List<Int>?, priority: Int?) {
+  edit entry = entries.first_where(other => other.id == id) else return
+  if keys is some(named) { entry.keys = named }
+  if priority is some(given) { entry.priority = given }
+}
+
 // A map and its model, which are given the same changes. The model's keys are numbers below
 // key_count, and the map gets a different K for each. Values are translated in the same way.
 type Pair<K: Key + Copy + Owned, V: Equal + Copy + Owned> {
@@ -54,8 +60,8 @@ type Pair<K: Key + Copy + Owned, V: Equal + Copy + Owned> {
 
 fn Pair.add(edit self, keys: [Int], priority: Int) {
   value = @issued.size
-  before = @active_ids()
-  Added { id, changes } = @map.add(keys.map(key => @key_for(key)), priority, @value_for(value))
+  before = active_among(@entries)
+  Added { id, changes } = @map.add(@keys_for(keys), priority, @value_for(value))
   expect @issued.all(earlier => earlier < id) and id.serial == @issued.size
   @issued.push(id)
   @entries.push(Entry { id, keys, priority, value })
@@ -64,24 +70,51 @@ fn Pair.add(edit self, keys: [Int], priority: Int) {
 }
 
 fn Pair.remove(edit self, id: Id) {
-  before = @active_ids()
+  before = active_among(@entries)
   removed = @map.remove(id)
   expect removed?.value == @value_in(@entries.first_where(entry => entry.id == id))
-  expect (removed?.was_active else false) == before.has(id)
+  expect (removed?.was_active else false) == before.any(entry => entry.id == id)
   expect not @map.has(id)
   @entries.retain(entry => entry.id != id)
-  @expect_changes(removed?.changes else Changes {}, before.filter(other => other != id))
+  @expect_changes(removed?.changes else Changes {}, before)
   @expect_agreement()
 }
 
+fn Pair.amend(edit self, id: Id, keys: List<Int>?, priority: Int?) {
+  before = active_among(@entries)
+  changes = match keys {
+    some(named) => @map.amend(id, @keys_for(named), priority)
+    none => @map.amend(id, priority: priority)
+  }
+
+  expect (changes is not none) == @entries.any(entry => entry.id == id)
+  amend_among(edit @entries, id, keys, priority)
+  @expect_changes(changes else Changes {}, before)
+  @expect_agreement()
+}
+
+fn Pair.keys_for(self, keys: [Int]) -> List<K> { keys.map(key => @key_for(key)) }
+
 fn Pair.value_in(self, entry: Entry?) -> V? { @value_for((try entry).value) }
 
-fn Pair.active_ids(self) -> List<Id> { active_among(@entries).map(entry => entry.id) }
+// `before` is the entries that were active.
+fn Pair.expect_changes(self, changes: Changes, before: [Entry]) {
+  after = active_among(@entries)
+  var expected = Changes {}
+  for entry in ranked(@entries) {
+    is_active = after.has(entry)
+    if before.first_where(earlier => earlier.id == entry.id) is some(earlier) {
+      if not is_active {
+        expected.displaced.push(entry.id)
+      } else if first_mentions(earlier.keys).sorted() != first_mentions(entry.keys).sorted() {
+        expected.rekeyed.push(entry.id)
+      }
+    } else if is_active {
+      expected.activated.push(entry.id)
+    }
+  }
 
-fn Pair.expect_changes(self, changes: Changes, before: [Id]) {
-  after = @active_ids()
-  expect changes.activated == after.filter(id => not before.has(id))
-  expect changes.displaced == before.filter(id => not after.has(id))
+  expect changes == expected
 }
 
 fn Pair.expect_agreement(self) {
@@ -91,7 +124,7 @@ fn Pair.expect_agreement(self) {
     expect @map.has(entry.id) and @map.is_active(entry.id) == active.has(entry)
     expect @map.value_of(entry.id) == @value_for(entry.value)
     expect @map.priority_of(entry.id) == entry.priority
-    expect @map.keys_of(entry.id) == first_mentions(entry.keys).map(key => @key_for(key))
+    expect @map.keys_of(entry.id) == @keys_for(first_mentions(entry.keys))
     expect @map.blockers(entry.id) == blockers_among(active, entry).map(blocker => {
       Blocker { key: @key_for(blocker.key), holder: blocker.holder }
     })
@@ -113,7 +146,18 @@ fn int_pair(key_count: Int) -> Pair<Int, Int> {
 // There are few keys and priorities, so that clashes and ties are common.
 type SmallKey = Int where 0 <= it < 6
 type SmallPriority = Int where -1 <= it <= 2
-type Step = add(List<SmallKey>, SmallPriority) | remove(u8)
+
+type Step =
+  | add(List<SmallKey>, SmallPriority)
+  | remove(u8)
+  | amend(u8, List<SmallKey>?, SmallPriority?)
+
+fn as_ints(keys: List<SmallKey>) -> List<Int> { keys.map(key => Int(key)) }
+
+// This may pick an entry that's already been removed.
+fn Pair.pick(self, number: u8) -> Id? {
+  if @issued.is_empty() { none } else { @issued[Int(number) % @issued.size] }
+}
 
 fn follow_steps<K: Key + Copy + Owned, V: Equal + Copy + Owned>(
   steps: [Step],
@@ -123,10 +167,10 @@ fn follow_steps<K: Key + Copy + Owned, V: Equal + Copy + Owned>(
   var pair = Pair { key_count: 6, key_for, value_for }
   for step in steps {
     match step {
-      :add(keys, priority) => pair.add(keys.map(key => Int(key)), priority)
-      // This may pick an entry that's already been removed.
-      :remove(pick) => if not pair.issued.is_empty() {
-        pair.remove(copy pair.issued[Int(pick) % pair.issued.size])
+      :add(keys, priority) => pair.add(as_ints(keys), priority)
+      :remove(pick) => if pair.pick(pick) is some(id) { pair.remove(id) }
+      :amend(pick, keys, priority) => if pair.pick(pick) is some(id) {
+        pair.amend(id, keys.map(as_ints), priority.map(small => Int(small)))
       }
     }
   }
@@ -199,6 +243,26 @@ test "so does a long run on a crowded map" {
     } else {
       keys = List.filled_by(1 + rng.below(3), _ => rng.below(pair.key_count))
       pair.add(keys, rng.below(10))
+    }
+  }
+}
+
+test "so does every amendment of one entry among three, with two keys" {
+  key_sets: List<List<Int>> = [[0], [1], [1, 0], []]
+  var pair = int_pair(2)
+  for _ in 0..3 { pair.add(key_sets[each(0..3)], each(0..2)) }
+  pair.amend(copy pair.issued[each(0..3)], key_sets[each(0..4)], each(-1..3))
+}
+
+test "so does a run in which one entry moves between keys, and those in its way are amended" {
+  var rng = random.new(each(1, 2))
+  var pair = int_pair(5)
+  pair.add([0], 4)
+  for _ in 0..20 { pair.add(List.filled_by(6, _ => rng.below(5)), rng.below(4)) }
+  for _ in 0..100 {
+    pair.amend(copy pair.issued[0], [rng.below(3)], 2 + rng.below(4))
+    if rng.below(3) == 0 {
+      pair.amend(copy pair.issued[1 + rng.below(20)], none, rng.below(5))
     }
   }
 }
