@@ -5,9 +5,12 @@
 
 pub module
 
+part batch
+
 import ./arbiter as arbitration { Arbiter }
 import ./id as entry_id
 import ./needs { Needs }
+import ./tally { Tally }
 
 // Names an entry of the map that returned it, and is never reused by that map. Ids sort oldest
 // first.

@@ -1,6 +1,6 @@
 // Compares the map, after every change, with a model that works everything out from scratch.
 
-import multikey { Added, Blocker, Changes, Id, MultiKeyMap }
+import multikey { Added, Blocker, Changes, Id, MultiKeyMap, Refused, Removal, Step }
 import random
 
 // The model's entries are a list, oldest first. It uses an id only as a name, and never to rank.
@@ -47,6 +47,19 @@ fn amend_among(edit entries: List<Entry>, id: Id, keys: List<Int>?, priority: In
   if priority is some(given) { entry.priority = given }
 }
 
+// A step of a batch, in the model's terms.
+type Edit = add(List<Int>, Int) | remove(Id) | amend(Id, List<Int>?, Int?)
+
+fn first_fault(entries: [Entry], edits: [Edit]) -> Int? {
+  for at, step in edits {
+    if step is :remove(id) | :amend(id, _, _) {
+      if entries.all(entry => entry.id != id) or edits[..at].has(:remove(id)) { return at }
+    }
+  }
+
+  none
+}
+
 // A map and its model, which are given the same changes. The model's keys are numbers below
 // key_count, and the map gets a different K for each. Values are translated in the same way.
 type Pair<K: Key + Copy + Owned, V: Equal + Copy + Owned> {
@@ -59,14 +72,17 @@ type Pair<K: Key + Copy + Owned, V: Equal + Copy + Owned> {
 }
 
 fn Pair.add(edit self, keys: [Int], priority: Int) {
-  value = @issued.size
   before = active_among(@entries)
-  Added { id, changes } = @map.add(@keys_for(keys), priority, @value_for(value))
-  expect @issued.all(earlier => earlier < id) and id.serial == @issued.size
-  @issued.push(id)
-  @entries.push(Entry { id, keys, priority, value })
+  Added { id, changes } = @map.add(@keys_for(keys), priority, @value_for(@issued.size))
+  @note_added(id, keys, priority)
   @expect_changes(changes, before)
   @expect_agreement()
+}
+
+fn Pair.note_added(edit self, id: Id, keys: [Int], priority: Int) {
+  expect @issued.all(earlier => earlier < id) and id.serial == @issued.size
+  @entries.push(Entry { id, keys, priority, value: @issued.size })
+  @issued.push(id)
 }
 
 fn Pair.remove(edit self, id: Id) {
@@ -91,6 +107,62 @@ fn Pair.amend(edit self, id: Id, keys: List<Int>?, priority: Int?) {
   amend_among(edit @entries, id, keys, priority)
   @expect_changes(changes else Changes {}, before)
   @expect_agreement()
+}
+
+fn Pair.make_singly(edit self, step: Edit) {
+  match step {
+    :add(keys, priority) => @add(keys, priority)
+    :remove(id) => @remove(id)
+    :amend(id, keys, priority) => @amend(id, keys, priority)
+  }
+}
+
+fn Pair.apply(edit self, edits: [Edit]) {
+  before = active_among(@entries)
+  steps = @steps_for(edits)
+  if first_fault(@entries, edits) is some(fault) {
+    values = steps.filter_map(step => if step is :add(_, _, value) { value } else { none })
+    _ = @map.apply(steps) catch refusal {
+      expect refusal == Refused { step: fault, values }
+      return @expect_agreement()
+    }
+
+    panic("the batch wasn't refused")
+  }
+
+  applied = @map.apply(steps)
+  first_new = @issued.size
+  var removed = List<Removal<V>>()
+  for step in edits {
+    match step {
+      :add(keys, priority) => @note_added(applied.ids[@issued.size - first_new], keys, priority)
+      :remove(id) => {
+        value = @value_in(@entries.first_where(entry => entry.id == id)) else never
+        removed.push(Removal { value, was_active: before.any(entry => entry.id == id) })
+        @entries.retain(entry => entry.id != id)
+      }
+      :amend(id, keys, priority) => amend_among(edit @entries, id, keys, priority)
+    }
+  }
+
+  expect applied.ids == @issued[first_new..] and applied.removed == removed
+  @expect_changes(applied.changes, before)
+  @expect_agreement()
+}
+
+fn Pair.steps_for(self, edits: [Edit]) -> List<Step<K, V>> {
+  var steps = List<Step<K, V>>(), value = @issued.size
+  for step in edits {
+    steps.push(match step {
+      :add(keys, priority) => :add(@keys_for(keys), priority, @value_for(value))
+      :remove(id) => :remove(id)
+      :amend(id, keys, priority) => :amend(id, keys.map(named => @keys_for(named)), priority)
+    })
+
+    if step is :add(_, _) { value += 1 }
+  }
+
+  steps
 }
 
 fn Pair.keys_for(self, keys: [Int]) -> List<K> { keys.map(key => @key_for(key)) }
@@ -147,10 +219,12 @@ fn int_pair(key_count: Int) -> Pair<Int, Int> {
 type SmallKey = Int where 0 <= it < 6
 type SmallPriority = Int where -1 <= it <= 2
 
-type Step =
+type SmallEdit =
   | add(List<SmallKey>, SmallPriority)
   | remove(u8)
   | amend(u8, List<SmallKey>?, SmallPriority?)
+
+type Call = single(SmallEdit) | batch(List<SmallEdit>)
 
 fn as_ints(keys: List<SmallKey>) -> List<Int> { keys.map(key => Int(key)) }
 
@@ -159,25 +233,31 @@ fn Pair.pick(self, number: u8) -> Id? {
   if @issued.is_empty() { none } else { @issued[Int(number) % @issued.size] }
 }
 
-fn follow_steps<K: Key + Copy + Owned, V: Equal + Copy + Owned>(
-  steps: [Step],
+fn Pair.edit_for(self, small: SmallEdit) -> Edit? {
+  match small {
+    :add(keys, priority) => :add(as_ints(keys), priority)
+    :remove(number) => :remove(try @pick(number))
+    :amend(number, keys, priority) =>
+      :amend(try @pick(number), keys.map(as_ints), priority.map(given => Int(given)))
+  }
+}
+
+fn follow_calls<K: Key + Copy + Owned, V: Equal + Copy + Owned>(
+  calls: [Call],
   take key_for: fn(Int) -> K,
   take value_for: fn(Int) -> V,
 ) {
   var pair = Pair { key_count: 6, key_for, value_for }
-  for step in steps {
-    match step {
-      :add(keys, priority) => pair.add(as_ints(keys), priority)
-      :remove(pick) => if pair.pick(pick) is some(id) { pair.remove(id) }
-      :amend(pick, keys, priority) => if pair.pick(pick) is some(id) {
-        pair.amend(id, keys.map(as_ints), priority.map(small => Int(small)))
-      }
+  for call in calls {
+    match call {
+      :single(small) => if pair.edit_for(small) is some(step) { pair.make_singly(step) }
+      :batch(edits) => pair.apply(edits.filter_map(small => pair.edit_for(small)))
     }
   }
 }
 
-test "any steps leave the map as the model has it" (steps: List<Step>) {
-  follow_steps(steps, as_int, as_int)
+test "any calls leave the map as the model has it" (calls: List<Call>) {
+  follow_calls(calls, as_int, as_int)
 }
 
 // The first of these is empty, and each is the start of the next.
@@ -195,16 +275,16 @@ fn as_slot(number: Int) -> Slot {
   Slot { resource: if number < 2 { :projector } else { :room("{number / 2}") }, hour: number % 2 }
 }
 
-test "so they do with text for keys and values" (steps: List<Step>) {
-  follow_steps(steps, as_text, as_text)
+test "so they do with text for keys and values" (calls: List<Call>) {
+  follow_calls(calls, as_text, as_text)
 }
 
-test "so they do with tuples for keys, and lists for values" (steps: List<Step>) {
-  follow_steps(steps, as_tuple, as_list)
+test "so they do with tuples for keys, and lists for values" (calls: List<Call>) {
+  follow_calls(calls, as_tuple, as_list)
 }
 
-test "so they do with a user's own types" (steps: List<Step>) {
-  follow_steps(steps, as_slot, as_slot)
+test "so they do with a user's own types" (calls: List<Call>) {
+  follow_calls(calls, as_slot, as_slot)
 }
 
 test "so does every map of three entries and three keys, emptied from any entry on" {
@@ -264,5 +344,26 @@ test "so does a run in which one entry moves between keys, and those in its way 
     if rng.below(3) == 0 {
       pair.amend(copy pair.issued[1 + rng.below(20)], none, rng.below(5))
     }
+  }
+}
+
+// This names entries that are in the map, so only a batch that names one twice can be refused.
+fn Pair.draw_edit(self, edit rng: random.Rng) -> Edit {
+  keys = List.filled_by(1 + rng.below(3), _ => rng.below(@key_count))
+  priority = rng.below(6)
+  entry = @entries.get(rng.below(40)) else return :add(keys, priority)
+  match rng.below(5) {
+    0 => :amend(entry.id, keys, none)
+    1 => :amend(entry.id, none, priority)
+    2 => :amend(entry.id, keys, priority)
+    else => :remove(entry.id)
+  }
+}
+
+test "so does a long run of batches on a crowded map" {
+  var rng = random.new(each(1, 2, 3))
+  var pair = int_pair(each(5, 30))
+  for _ in 0..100 {
+    pair.apply(List.filled_by(rng.below(8), _ => pair.draw_edit(edit rng)))
   }
 }

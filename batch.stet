@@ -1,0 +1,105 @@
+// Several changes that are made as one.
+//
+// The steps are checked first, so that a refused batch does nothing. Then they're made singly.
+
+part of multikey
+
+// One step of a batch, which does what the call of the same name does. A remove or an amendment has
+// to name an entry that was in the map before the batch, and that no earlier step removes.
+pub type Step<K: Key + Copy + Owned, V: Owned> =
+  | add(keys: List<K>, priority: Int, value: V)
+  | remove(id: Id)
+  | amend(id: Id, keys: List<K>?, priority: Int?)
+
+// The new entries' `ids` and the `removed` entries are in the order of their steps. `changes`
+// compares the map before the batch with the map after it.
+pub data Applied<V: Owned> { ids: List<Id>, removed: List<Removal<V>>, changes: Changes }
+
+// A removed entry's value, and whether it held its keys before the batch.
+pub data Removal<V: Owned> { value: V, was_active: Bool }
+
+// The first `step` that's at fault, counting from 0, and the `values` of all the adds, in order.
+pub data Refused<V: Owned> { step: Int, values: List<V> }
+
+Refused<V: Owned> is Shown {
+  fn text(self) -> Text {
+    "the batch's step at index {@step} names an entry that isn't in the map"
+  }
+}
+
+// Makes all of the steps, in order, or else none of them.
+pub fn MultiKeyMap.apply(edit self, take steps: List<Step<K, V>>) -> Applied<V> fails Refused<V> {
+  claim if fails { identical(self, old self) }
+  claim if succeeds { @differs_by(old self, result.changes) }
+  claim terminates
+
+  if @first_fault(steps) is some(step) { fail Refused { step, values: added_values(steps) } }
+
+  tally = run_steps(edit @arbiter, @next_serial, steps)
+  var applied = Applied<V> { ids: [], removed: [], changes: tally.changes(@arbiter) }
+  for step in take steps {
+    match take step {
+      :add(_, _, value) => {
+        id = entry_id.make_id(@next_serial)
+        @next_serial += 1
+        @values[id] = value
+        applied.ids.push(id)
+      }
+      :remove(id) => {
+        value = @values.swap_remove(id) else never
+        applied.removed.push(Removal { value, was_active: tally.was_active(@arbiter, id) })
+      }
+      :amend(_, _, _) => {}
+    }
+  }
+
+  applied
+}
+
+// Returns the position of the first step that names an entry which it may not.
+fn MultiKeyMap.first_fault(self, steps: [Step<K, V>]) -> Int? {
+  var removed = Set<Id>()
+  for at, step in steps {
+    if step is :remove(id) | :amend(id, _, _) and (not @has(id) or removed.has(id)) { return at }
+    if step is :remove(id) { removed.add(id) }
+  }
+
+  none
+}
+
+fn added_values<K: Key + Copy + Owned, V: Owned>(take steps: List<Step<K, V>>) -> List<V> {
+  var values = List<V>()
+  for step in take steps {
+    if take step is :add(_, _, value) { values.push(value) }
+  }
+
+  values
+}
+
+// Makes the steps' changes to keys and priorities, which is all of a batch but its values.
+fn run_steps<K: Key + Copy + Owned, V: Owned>(
+  edit arbiter: Arbiter<K>,
+  first_serial: Size,
+  steps: [Step<K, V>],
+) -> Tally<K> {
+  var tally = Tally<K>.new(arbiter), serial = first_serial
+  for step in steps {
+    match step {
+      :add(keys, priority, _) => {
+        tally.put(
+          edit arbiter,
+          entry_id.make_id(serial),
+          Needs.new(without_repeats(keys), priority),
+        )
+        serial += 1
+      }
+      :remove(id) => tally.put(edit arbiter, id, none)
+      :amend(id, keys, priority) => {
+        needs = amended(arbiter, id, keys, priority) else never
+        tally.put(edit arbiter, id, needs)
+      }
+    }
+  }
+
+  tally
+}

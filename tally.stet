@@ -1,0 +1,84 @@
+// Makes several changes to an Arbiter, and adds up their reports into one.
+
+import ./arbiter as arbitration { Arbiter, Changes }
+import ./id { Id }
+import ./needs { Needs }
+
+pub type Tally<K: Key + Copy + Owned> {
+  // Each entry that a change has named or reported, and whether it was active before them all.
+  touched: Map<Id, Bool>,
+  // The keys that each entry had before its first amendment.
+  old_keys: Map<Id, List<K>>,
+  pub readonly before: ProofOnly<Arbiter<K>>,
+}
+
+pub fn Tally.new(arbiter: Arbiter<K>) -> Tally<K> {
+  claim identical(result.before, arbiter) and result.leads_to(arbiter)
+
+  Tally { touched: Map(), old_keys: Map(), before: proof_only(arbiter) }
+}
+
+// Whether the tally accounts for every difference between `before` and `now`.
+pub spec fn Tally.leads_to(self, now: Arbiter<K>) -> Bool {
+  every id: Id {
+    @was_active(now, id) == @before.is_active(id)
+      and if @before.has(id) and now.has(id) {
+        match @old_keys.get(id) {
+          some(keys) => @before.keys_of(id) == keys
+          none => @before.keys_of(id) == now.keys_of(id)
+        }
+      }
+  }
+}
+
+// Whether an entry was active before the first change.
+pub fn Tally.was_active(self, arbiter: Arbiter<K>, id: Id) -> Bool {
+  @touched.get(id) else arbiter.is_active(id)
+}
+
+// Makes a change, as Arbiter.put does. It mustn't bring back an entry that has been removed.
+internal fn Tally.put(edit self, edit arbiter: Arbiter<K>, id: Id, take needs: Needs<K>?) {
+  proved require arbiter.is_settled() and @leads_to(arbiter)
+  proved require arbiter.has(id) or not @before.has(id)
+  claim @leads_to(arbiter) and identical(@before, old @before)
+  claim arbiter.is_settled() and arbiter.has_needs(id, old needs)
+  claim every other: Id { other == id or arbiter.has_kept(old arbiter, other) }
+
+  note(edit @touched, [id], arbiter.is_active(id))
+  if needs is not none and not @old_keys.has(id) and arbiter.keys_of(id) is some(keys) {
+    @old_keys[id] = copy keys
+  }
+
+  replaced = arbiter.put(id, needs)
+  note(edit @touched, replaced.changes.displaced, was_active: true)
+  note(edit @touched, replaced.changes.activated, was_active: false)
+}
+
+// Only the first note of each entry counts.
+fn note(edit touched: Map<Id, Bool>, ids: [Id], was_active: Bool) {
+  claim every id: Id {
+    touched.get(id)
+      == if ids.has(id) and not (old touched).has(id) { was_active } else { (old touched).get(id) }
+  }
+
+  for id in ids { _ = touched.get_or_insert(id, was_active) }
+}
+
+// Compares the Arbiter with how it was before the first change.
+internal fn Tally.changes(self, arbiter: Arbiter<K>) -> Changes {
+  proved require @leads_to(arbiter)
+  claim arbiter.differs_by(@before, result)
+
+  switched = @touched.keys().filter(id => @was_active(arbiter, id) != arbiter.is_active(id))
+  Changes {
+    displaced: arbiter.ranked(switched.filter(id => @was_active(arbiter, id))),
+    activated: arbiter.ranked(switched.filter(id => not @was_active(arbiter, id))),
+    rekeyed: arbiter.ranked(@old_keys.keys().filter(id => @is_rekeyed(arbiter, id))),
+  }
+}
+
+fn Tally.is_rekeyed(self, arbiter: Arbiter<K>, id: Id) -> Bool {
+  @was_active(arbiter, id)
+    and @old_keys.get(id) is some(keys)
+    and arbiter.holds_other_than(id, keys)
+}

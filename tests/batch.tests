@@ -1,0 +1,92 @@
+import multikey { Applied, Blocker, Changes, MultiKeyMap, Refused, Removal, Step }
+
+fn new_map() -> MultiKeyMap<Text, Text> { MultiKeyMap.new() }
+
+// This can't be copied.
+unique type Ticket { name: Text }
+
+test "two entries can swap keys without letting anyone in" {
+  var map = new_map()
+  a = map.add(["east"], 2, "A").id
+  b = map.add(["west"], 2, "B").id
+  _ = map.add(["east"], 1, "C")
+  _ = map.add(["west"], 1, "D")
+  applied = map.apply([:amend(a, ["west"], none), :amend(b, ["east"], none)])
+  expect applied.changes == Changes { rekeyed: [a, b] } and map.get("east") == "B"
+}
+
+test "a replacement gets the keys ahead of a weaker entry" {
+  var map = new_map()
+  outgoing = map.add(["ctrl+f"], 2, "Old").id
+  _ = map.add(["ctrl+f"], 1, "Other")
+  applied = map.apply([:remove(outgoing), :add(["ctrl+f"], 2, "New")])
+  expect applied.removed == [Removal<Text> { value: "Old", was_active: true }]
+  expect "{applied.ids}" == "[#2]" and applied.changes == Changes { activated: applied.ids }
+}
+
+test "but not ahead of an older entry of the same priority" {
+  var map = new_map()
+  outgoing = map.add(["ctrl+f"], 2, "Old").id
+  other = map.add(["ctrl+f"], 2, "Other").id
+  applied = map.apply([:remove(outgoing), :add(["ctrl+f"], 2, "New")])
+  expect applied.changes == Changes { activated: [other] }
+  expect map.blockers(applied.ids[0]) == [Blocker<Text> { key: "ctrl+f", holder: other }]
+}
+
+test "what happens only between steps isn't reported" {
+  var map = new_map()
+  a = map.add(["room"], 1, "A").id
+  b = map.add(["room"], 0, "B").id
+  first = map.apply([
+    :amend(b, none, 5),
+    :add(["room"], 2, "X"),
+    :add(["room"], 3, "Y"),
+    :amend(b, none, 0),
+  ])
+  expect "{first.ids}" == "[#2, #3]"
+  (x, y) = (first.ids[0], first.ids[1])
+  expect first.changes == Changes { displaced: [a], activated: [y] }
+
+  second = map.apply([:remove(y), :remove(x)])
+  expect second == Applied<Text> {
+    ids: [],
+    removed: [Removal { value: "Y", was_active: true }, Removal { value: "X", was_active: false }],
+    changes: Changes { activated: [a] },
+  }
+}
+
+test "an entry is rekeyed by how it ends, even if it was waiting when its keys changed" {
+  var map = new_map()
+  _ = map.add(["hall"], 2, "exam")
+  talk = map.add(["room"], 1, "talk").id
+  away: Step<Text, Text> = :amend(talk, ["hall"], none)
+  expect map.apply([away, :amend(talk, ["room"], none)]).changes == Changes {}
+  expect map.apply([away, :amend(talk, ["lab"], none)]).changes == Changes { rekeyed: [talk] }
+  expect map.apply([:amend(talk, ["room"], none), :remove(talk)]).changes == Changes {}
+}
+
+test "a refused batch does nothing, and gives back its values" {
+  var map = MultiKeyMap<Text, Ticket>.new()
+  a = map.add(["room"], 1, Ticket { name: "A" }).id
+  steps: List<Step<Text, Ticket>> = [
+    :add(["room"], 2, Ticket { name: "X" }),
+    :remove(a),
+    :amend(a, none, 3),
+    :remove(a),
+  ]
+  expect map.apply(steps) fails Refused { step: 2, values: [Ticket { name: "X" }] }
+  expect map.holder("room") == a and map.get("room")?.name == "A"
+  expect "{map.add([], 0, Ticket { name: "next" }).id}" == "#1"
+
+  empty = map.apply([])
+  expect empty.ids.is_empty() and empty.removed.is_empty() and empty.changes == Changes {}
+}
+
+test "a step can't name an entry that its own batch adds" {
+  var map = new_map(), other = new_map()
+  guess = other.add([], 0, "other").id
+  expect map.apply([:add([], 0, "X"), :remove(guess), :add([], 0, "Y")]) fails Refused {
+    step: 1,
+    values: ["X", "Y"],
+  }
+}
