@@ -103,3 +103,57 @@ fn run_steps<K: Key + Copy + Owned, V: Owned>(
 
   tally
 }
+
+// An entry that a batch would activate. One that it would add has no id yet, so it's named by its
+// step, counting from 0.
+pub type Previewed = existing(id: Id) | added(step: Int)
+
+// The Changes that a batch would report. A new entry can only be in `activated`.
+pub data Preview {
+  displaced: List<Id> = [],
+  activated: List<Previewed> = [],
+  rekeyed: List<Id> = [],
+}
+
+// The first step that's at fault in a batch that would be refused, counting from 0.
+pub data BadStep { step: Int }
+
+BadStep is Shown {
+  fn text(self) -> Text {
+    "the batch's step at index {@step} names an entry that isn't in the map"
+  }
+}
+
+// Says what `apply` would report now, or where it would be refused. This makes the steps and undoes
+// them, so it has to be able to edit the map, but every later answer is as if it hadn't been
+// called.
+pub fn MultiKeyMap.preview(edit self, steps: [Step<K, V>]) -> Preview fails BadStep {
+  claim @add_count() == (old self).add_count() and every id: Id { @has_kept(old self, id) }
+  claim terminates
+
+  if @first_fault(steps) is some(step) { fail BadStep { step } }
+
+  tally = run_steps(edit @arbiter, @next_serial, steps)
+  changes = tally.changes(@arbiter)
+  tally.undo(edit @arbiter)
+
+  adds = add_positions(steps)
+  Preview {
+    displaced: changes.displaced,
+    activated: changes.activated.map(id => previewed(id, @next_serial, adds)),
+    rekeyed: changes.rekeyed,
+  }
+}
+
+fn add_positions<K: Key + Copy + Owned, V: Owned>(steps: [Step<K, V>]) -> List<Int> {
+  var positions = List<Int>()
+  for at, step in steps {
+    if step is :add(_, _, _) { positions.push(at) }
+  }
+
+  positions
+}
+
+fn previewed(id: Id, first_serial: Size, adds: [Int]) -> Previewed {
+  if id.serial < first_serial { :existing(id) } else { :added(adds[id.serial - first_serial]) }
+}

@@ -1,4 +1,4 @@
-// Makes several changes to an Arbiter, and adds up their reports into one.
+// Makes several changes to an Arbiter, adds up their reports into one, and can undo them.
 
 import ./arbiter as arbitration { Arbiter, Changes }
 import ./id { Id }
@@ -9,13 +9,17 @@ pub type Tally<K: Key + Copy + Owned> {
   touched: Map<Id, Bool>,
   // The keys that each entry had before its first amendment.
   old_keys: Map<Id, List<K>>,
+  // What each change replaced, in order.
+  undos: List<Undo<K>>,
   pub readonly before: ProofOnly<Arbiter<K>>,
 }
+
+data Undo<K: Key + Copy + Owned> { id: Id, needs: Needs<K>? }
 
 pub fn Tally.new(arbiter: Arbiter<K>) -> Tally<K> {
   claim identical(result.before, arbiter) and result.leads_to(arbiter)
 
-  Tally { touched: Map(), old_keys: Map(), before: proof_only(arbiter) }
+  Tally { touched: Map(), old_keys: Map(), undos: [], before: proof_only(arbiter) }
 }
 
 // Whether the tally accounts for every difference between `before` and `now`.
@@ -52,6 +56,7 @@ internal fn Tally.put(edit self, edit arbiter: Arbiter<K>, id: Id, take needs: N
   replaced = arbiter.put(id, needs)
   note(edit @touched, replaced.changes.displaced, was_active: true)
   note(edit @touched, replaced.changes.activated, was_active: false)
+  @undos.push(Undo { id, needs: take replaced.previous })
 }
 
 // Only the first note of each entry counts.
@@ -81,4 +86,16 @@ fn Tally.is_rekeyed(self, arbiter: Arbiter<K>, id: Id) -> Bool {
   @was_active(arbiter, id)
     and @old_keys.get(id) is some(keys)
     and arbiter.holds_other_than(id, keys)
+}
+
+// Gives every entry the keys and the priority that it had before the first change.
+//
+// This goes back the way it came, since another order could set off chains that the changes didn't.
+// Waiting entries may end up in other lines, which no answer depends on. It saves the next change
+// from trying again those that were just turned away.
+internal fn Tally.undo(take self, edit arbiter: Arbiter<K>) {
+  proved require arbiter.is_settled() and @leads_to(arbiter)
+  claim arbiter.is_settled() and arbiter.has_same_entries(old @before)
+
+  while take @undos.pop() is some(last) { _ = arbiter.put(last.id, last.needs) }
 }

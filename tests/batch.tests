@@ -1,4 +1,4 @@
-import multikey { Applied, Blocker, Changes, MultiKeyMap, Refused, Removal, Step }
+import multikey { Applied, BadStep, Blocker, Changes, MultiKeyMap, Preview, Refused, Removal, Step }
 
 fn new_map() -> MultiKeyMap<Text, Text> { MultiKeyMap.new() }
 
@@ -74,10 +74,12 @@ test "a refused batch does nothing, and gives back its values" {
     :amend(a, none, 3),
     :remove(a),
   ]
+  expect map.preview(steps) fails BadStep { step: 2 }
   expect map.apply(steps) fails Refused { step: 2, values: [Ticket { name: "X" }] }
   expect map.holder("room") == a and map.get("room")?.name == "A"
   expect "{map.add([], 0, Ticket { name: "next" }).id}" == "#1"
 
+  expect map.preview([]) == Preview {}
   empty = map.apply([])
   expect empty.ids.is_empty() and empty.removed.is_empty() and empty.changes == Changes {}
 }
@@ -89,4 +91,30 @@ test "a step can't name an entry that its own batch adds" {
     step: 1,
     values: ["X", "Y"],
   }
+}
+
+test "a batch can be previewed and then applied, though its values can't be copied" {
+  var map = MultiKeyMap<Text, Ticket>.new()
+  talk = map.add(["room", "projector"], 2, Ticket { name: "talk" }).id
+  film = map.add(["projector"], 1, Ticket { name: "film" }).id
+  steps: List<Step<Text, Ticket>> = [
+    :add(["room"], 3, Ticket { name: "exam" }),
+    :add(["room"], 0, Ticket { name: "party" }),
+  ]
+  preview = map.preview(steps)
+  expect preview == Preview { displaced: [talk], activated: [:added(0), :existing(film)] }
+  expect map.size() == 2 and map.holder("room") == talk and map.holder("projector") == talk
+
+  applied = map.apply(steps)
+  expect "{applied.ids}" == "[#2, #3]"
+  expect applied.changes == Changes { displaced: [talk], activated: [applied.ids[0], film] }
+}
+
+test "a preview names a new entry by its place among all the steps" {
+  var map = new_map()
+  talk = map.add(["room", "projector"], 2, "talk").id
+  preview = map.preview([:add(["lab"], 0, "X"), :amend(talk, ["hall"], 7), :add(["room"], 1, "Y")])
+  expect preview == Preview { activated: [:added(2), :added(0)], rekeyed: [talk] }
+  expect map.keys_of(talk) == ["room", "projector"] and map.priority_of(talk) == 2
+  expect "{map.add([], 0, "next").id}" == "#1"
 }

@@ -1,6 +1,6 @@
 // Compares the map, after every change, with a model that works everything out from scratch.
 
-import multikey { Added, Blocker, Changes, Id, MultiKeyMap, Refused, Removal, Step }
+import multikey { Added, Blocker, Changes, Id, MultiKeyMap, Preview, Refused, Removal, Step }
 import random
 
 // The model's entries are a list, oldest first. It uses an id only as a name, and never to rank.
@@ -117,14 +117,16 @@ fn Pair.make_singly(edit self, step: Edit) {
   }
 }
 
-fn Pair.apply(edit self, edits: [Edit]) {
+// Returns what a preview of the batch should have said, or none if it's refused.
+fn Pair.apply(edit self, edits: [Edit]) -> ignorable Preview? {
   before = active_among(@entries)
   steps = @steps_for(edits)
   if first_fault(@entries, edits) is some(fault) {
     values = steps.filter_map(step => if step is :add(_, _, value) { value } else { none })
     _ = @map.apply(steps) catch refusal {
       expect refusal == Refused { step: fault, values }
-      return @expect_agreement()
+      @expect_agreement()
+      return none
     }
 
     panic("the batch wasn't refused")
@@ -132,10 +134,14 @@ fn Pair.apply(edit self, edits: [Edit]) {
 
   applied = @map.apply(steps)
   first_new = @issued.size
-  var removed = List<Removal<V>>()
-  for step in edits {
+  var removed = List<Removal<V>>(), added_at = Map<Id, Int>()
+  for at, step in edits {
     match step {
-      :add(keys, priority) => @note_added(applied.ids[@issued.size - first_new], keys, priority)
+      :add(keys, priority) => {
+        id = applied.ids[added_at.size]
+        added_at[id] = at
+        @note_added(id, keys, priority)
+      }
       :remove(id) => {
         value = @value_in(@entries.first_where(entry => entry.id == id)) else never
         removed.push(Removal { value, was_active: before.any(entry => entry.id == id) })
@@ -147,6 +153,26 @@ fn Pair.apply(edit self, edits: [Edit]) {
 
   expect applied.ids == @issued[first_new..] and applied.removed == removed
   @expect_changes(applied.changes, before)
+  @expect_agreement()
+  Preview {
+    displaced: applied.changes.displaced,
+    activated: applied.changes.activated.map(id => {
+      if added_at.get(id) is some(at) { :added(at) } else { :existing(id) }
+    }),
+    rekeyed: applied.changes.rekeyed,
+  }
+}
+
+// The model isn't told of a preview, so any trace of one shows up as a disagreement.
+fn Pair.preview(edit self, edits: [Edit]) {
+  var twin = copy self
+  expected = twin.apply(edits)
+  preview = @map.preview(@steps_for(edits)) catch refusal {
+    expect refusal.step == first_fault(@entries, edits)
+    return @expect_agreement()
+  }
+
+  expect preview == expected
   @expect_agreement()
 }
 
@@ -224,7 +250,7 @@ type SmallEdit =
   | remove(u8)
   | amend(u8, List<SmallKey>?, SmallPriority?)
 
-type Call = single(SmallEdit) | batch(List<SmallEdit>)
+type Call = single(SmallEdit) | batch(List<SmallEdit>) | preview(List<SmallEdit>)
 
 fn as_ints(keys: List<SmallKey>) -> List<Int> { keys.map(key => Int(key)) }
 
@@ -252,6 +278,7 @@ fn follow_calls<K: Key + Copy + Owned, V: Equal + Copy + Owned>(
     match call {
       :single(small) => if pair.edit_for(small) is some(step) { pair.make_singly(step) }
       :batch(edits) => pair.apply(edits.filter_map(small => pair.edit_for(small)))
+      :preview(edits) => pair.preview(edits.filter_map(small => pair.edit_for(small)))
     }
   }
 }
@@ -360,10 +387,12 @@ fn Pair.draw_edit(self, edit rng: random.Rng) -> Edit {
   }
 }
 
-test "so does a long run of batches on a crowded map" {
+test "so does a long run of batches and previews on a crowded map" {
   var rng = random.new(each(1, 2, 3))
   var pair = int_pair(each(5, 30))
-  for _ in 0..100 {
-    pair.apply(List.filled_by(rng.below(8), _ => pair.draw_edit(edit rng)))
+  for _ in 0..140 {
+    edits = List.filled_by(rng.below(8), _ => pair.draw_edit(edit rng))
+    if rng.below(2) == 0 { pair.preview(edits) }
+    if rng.below(4) != 0 { pair.apply(edits) }
   }
 }
