@@ -7,7 +7,7 @@
 //
 // To try another size, build this file and pass the number of entries.
 
-import multikey { Changes, Id, MultiKeyMap }
+import multikey { Applied, Changes, Id, MultiKeyMap, Preview, Step }
 import random
 import unix { Process }
 
@@ -16,6 +16,7 @@ const max_slowdown = 25
 const time_limit = 60s
 
 type Bookings = MultiKeyMap<Int, ()>
+type BookingStep = Step<Int, ()>
 
 // Stops a shape as soon as it's wrong or late.
 type Trial { name: Text, start: MonotonicTime }
@@ -70,6 +71,10 @@ fn main() {
   run("one entry with many keys", size, wide_entry)
   run("many keys that come free in turn", size, keys_freed_in_turn)
   run("random turnover", size, turnover)
+  run("amendments at the head of a chain", size, amended_head)
+  run("previews beside a chain and through it", size, previewed_chain)
+  run("amendments and previews ahead of a crowd", size, ahead_of_a_crowd)
+  run("batches that name every entry", size, large_batches)
 }
 
 // Each entry shares a key with the next, so a new head flips every one of them.
@@ -263,4 +268,78 @@ fn turnover(trial: Trial, size: Int) {
 fn add_random(edit map: Bookings, edit rng: random.Rng, key_count: Int) -> Id {
   keys = List.filled_by(3, _ => rng.below(key_count))
   map.add(keys, rng.below(100), ()).id
+}
+
+// Entry i needs keys i and i + 1, so every other one is active. Returns the first.
+fn add_chain(edit map: Bookings, size: Int) -> Id {
+  head = map.add([0, 1], 0, ()).id
+  for key in 1..size { _ = map.add([key, key + 1], 0, ()) }
+  head
+}
+
+// A remove and an add would flip the whole chain twice.
+fn amended_head(trial: Trial, size: Int) {
+  var map = Bookings.new()
+  head = add_chain(edit map, size)
+  for _ in 0..size / 4 {
+    for priority in [1, 0] {
+      trial.check(map.amend(head, priority: priority) == Changes {})
+    }
+
+    trial.check(map.amend(head, [-1, 1]) == Changes { rekeyed: [head] })
+    trial.check(
+      apply(edit map, [:amend(head, [0, 1], none)]).changes == Changes { rekeyed: [head] }
+    )
+  }
+}
+
+fn previewed_chain(trial: Trial, size: Int) {
+  var map = Bookings.new()
+  head = add_chain(edit map, size)
+  for _ in 0..size / 4 {
+    trial.check(preview_of(edit map, [:add([-1], 0, ())]) == Preview { activated: [:added(0)] })
+
+    // This would flip the whole chain if its first step were undone first.
+    replacement = preview_of(edit map, [:add([1], 1, ()), :remove(head)])
+    trial.check(replacement == Preview { activated: [:added(0)] })
+  }
+
+  removal = preview_of(edit map, [:remove(head)])
+  trial.check(removal.displaced.size == (size - 1) / 2 and removal.activated.size == size / 2)
+  trial.check(map.is_active(head))
+}
+
+// Everyone wants keys 0 and 1. One entry moves between those, and never lets anyone in.
+fn ahead_of_a_crowd(trial: Trial, size: Int) {
+  var map = Bookings.new()
+  mover = map.add([0], 1, ()).id
+  for _ in 0..size { _ = map.add([0, 1], 0, ()) }
+
+  // Only the first of these previews may try everyone.
+  for _ in 0..size / 4 {
+    preview = preview_of(edit map, [:amend(mover, [1], none)])
+    trial.check(preview == Preview { rekeyed: [mover] })
+  }
+
+  for turn in 1..size / 4 {
+    trial.check(map.amend(mover, [turn % 2], 1 + turn % 3) == Changes { rekeyed: [mover] })
+  }
+}
+
+// One batch adds the entries, one moves each to the next one's key, and one removes them.
+fn large_batches(trial: Trial, size: Int) {
+  var map = Bookings.new()
+  ids = apply(edit map, List.filled_by(size, key => BookingStep.add([key], 0, ()))).ids
+  moves = ids.map(id => BookingStep.amend(id, [id.serial + 1], none))
+  trial.check(preview_of(edit map, moves) == Preview { rekeyed: ids })
+  trial.check(apply(edit map, moves).changes == Changes { rekeyed: ids })
+  trial.check(apply(edit map, ids.map(id => BookingStep.remove(id))).removed.size == size)
+}
+
+fn preview_of(edit map: Bookings, steps: [BookingStep]) -> Preview {
+  map.preview(steps) catch refusal { panic("{refusal}") }
+}
+
+fn apply(edit map: Bookings, take steps: List<BookingStep>) -> Applied<()> {
+  map.apply(steps) catch refusal { panic("{refusal}") }
 }
