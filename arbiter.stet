@@ -151,7 +151,7 @@ fn Arbiter.withdraw(edit self, id: Id, edit chain: Chain<K>) -> (Needs<K>?, Bool
 
 // Puts an entry in and decides it, once the chain has decided all that outrank it.
 fn Arbiter.enter(edit self, id: Id, take needs: Needs<K>, was_active: Bool, edit chain: Chain<K>) {
-  proved require not @has(id) and was_active == chain.before.is_active(id)
+  proved require id == chain.subject and not @has(id) and was_active == chain.before.is_active(id)
   proved require @has_followed(chain, make_rank(needs.priority, id))
   claim @is_mid_chain(chain) and @is_decided(chain, chain.latest)
   claim @has_needs(id, old needs) and every other: Id { other == id or @has_kept(old self, other) }

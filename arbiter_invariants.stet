@@ -136,10 +136,11 @@ spec fn Arbiter.is_reported(self, chain: Chain<K>, rank: Rank) -> Bool {
     and chain.displaced.has(rank) == (@waiting.has(rank) and was_active)
 }
 
-// The latest entry is in no line, and hasn't been reported.
+// The latest entry is in no line, and hasn't been reported. Only the subject can have been active.
 spec fn Arbiter.is_undecided(self, chain: Chain<K>) -> Bool {
   @has_rank(chain.latest)
     and not @waiting.has(chain.latest)
+    and (chain.latest.id == chain.subject or not chain.before.is_active(chain.latest.id))
     and not chain.activated.has(chain.latest)
     and not chain.displaced.has(chain.latest)
 }

@@ -29,15 +29,34 @@ Refused<V: Owned> is Shown {
 
 // Makes all of the steps, in order, or else none of them.
 pub fn MultiKeyMap.apply(edit self, take steps: List<Step<K, V>>) -> Applied<V> fails Refused<V> {
+  claim succeeds == (old self).accepts(old steps)
+  claim if fails Refused { step, .. } { (old self).is_first_fault(old steps, step) }
   claim if fails { identical(self, old self) }
-  claim if succeeds { @differs_by(old self, result.changes) }
+  claim if succeeds {
+    @results_from(old self, old steps) and @differs_by(old self, result.changes)
+  }
+
+  claim if succeeds {
+    (old self).lists_removals(removed_ids(old steps), result.removed)
+  }
+
+  claim if succeeds {
+    has_serials(result.ids, (old self).add_count(), @add_count())
+  }
+
   claim terminates
 
   if @first_fault(steps) is some(step) { fail Refused { step, values: added_values(steps) } }
 
   tally = run_steps(edit @arbiter, @next_serial, steps)
   var applied = Applied<V> { ids: [], removed: [], changes: tally.changes(@arbiter) }
-  for step in take steps {
+  for at, step in take steps {
+    invariant @next_serial == old @next_serial + count_adds((old steps)[..at])
+    invariant has_serials(applied.ids, old @next_serial, @next_serial)
+    invariant (old self).leaves_values((old steps)[..at], @values)
+    invariant (old self).lists_removals(removed_ids((old steps)[..at]), applied.removed)
+
+    prove not (old self).is_at_fault(old steps, at)
     match take step {
       :add(_, _, value) => {
         id = entry_id.make_id(@next_serial)
@@ -58,8 +77,16 @@ pub fn MultiKeyMap.apply(edit self, take steps: List<Step<K, V>>) -> Applied<V> 
 
 // Returns the position of the first step that names an entry which it may not.
 fn MultiKeyMap.first_fault(self, steps: [Step<K, V>]) -> Int? {
+  claim match result {
+    some(at) => @is_first_fault(steps, at)
+    none => @accepts(steps)
+  }
+
   var removed = Set<Id>()
   for at, step in steps {
+    invariant every id: Id { removed.has(id) == removed_ids(steps[..at]).has(id) }
+    invariant every earlier in 0..at { not @is_at_fault(steps, earlier) }
+
     if step is :remove(id) | :amend(id, _, _) and (not @has(id) or removed.has(id)) { return at }
     if step is :remove(id) { removed.add(id) }
   }
@@ -82,8 +109,21 @@ fn run_steps<K: Key + Copy + Owned, V: Owned>(
   first_serial: Size,
   steps: [Step<K, V>],
 ) -> Tally<K> {
+  proved require arbiter.is_settled() and every id: Id {
+    if arbiter.has(id) { id.serial < first_serial }
+  }
+
+  proved require every at in 0..steps.size { not is_at_fault(arbiter, steps, at) }
+  claim arbiter.is_settled() and results_in(old arbiter, steps, first_serial, arbiter)
+  claim identical(result.before, old arbiter) and result.leads_to(arbiter)
+
   var tally = Tally<K>.new(arbiter), serial = first_serial
-  for step in steps {
+  for at, step in steps {
+    invariant arbiter.is_settled() and results_in(old arbiter, steps[..at], first_serial, arbiter)
+    invariant identical(tally.before, old arbiter) and tally.leads_to(arbiter)
+    invariant serial == first_serial + count_adds(steps[..at])
+
+    prove not is_at_fault(old arbiter, steps, at)
     match step {
       :add(keys, priority, _) => {
         tally.put(

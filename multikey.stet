@@ -5,9 +5,9 @@
 
 pub module
 
-part batch
+part batch, batch_terms
 
-import ./arbiter as arbitration { Arbiter }
+import ./arbiter as arbitration { Arbiter, is_same_set }
 import ./id as entry_id
 import ./needs { Needs }
 import ./tally { Tally }
@@ -68,8 +68,7 @@ pub fn MultiKeyMap.add(edit self, keys: [K], priority: Int, take value: V) -> Ad
 }
 
 fn without_repeats<K: Key + Copy>(keys: [K]) -> List<K> {
-  claim every key: K { result.has(key) == keys.has(key) }
-  claim is_in_order_of_mention(result, keys)
+  claim is_without_repeats(result, keys)
 
   Set.of(keys).into_list()
 }
@@ -105,10 +104,7 @@ pub fn MultiKeyMap.amend(edit self, id: Id, keys: [K]? = none, priority: Int? = 
   }
 
   claim if keys is none { @keys_of(id) == (old self).keys_of(id) }
-  claim if keys is some(named) and @keys_of(id) is some(kept) {
-    is_in_order_of_mention(kept, named) and every key: K { kept.has(key) == named.has(key) }
-  }
-
+  claim if keys is some(named) and @keys_of(id) is some(kept) { is_without_repeats(kept, named) }
   claim identical(@value_of(id), (old self).value_of(id))
   claim every other: Id { other == id or @has_kept(old self, other) }
   claim @add_count() == (old self).add_count()
@@ -180,6 +176,11 @@ pub fn MultiKeyMap.blockers(self, id: Id) -> List<Blocker<K>>? {
 
   keys = try @keys_of(id)
   rank = try @arbiter.rank_of(id)
+  prove every key: K {
+    (@arbiter.stronger_holder(key, rank) is not none)
+      == (@holder(key) is some(holder) and @outranks(holder, id))
+  }
+
   keys.filter_map(key => Blocker { key, holder: (try @arbiter.stronger_holder(key, rank)).id })
 }
 
@@ -197,6 +198,11 @@ pub spec fn is_in_order_of_mention<K: Key>(kept: [K], named: [K]) -> Bool {
         and earlier < later
     }
   }
+}
+
+// Whether `kept` is `named`, less any repeats.
+pub spec fn is_without_repeats<K: Key>(kept: [K], named: [K]) -> Bool {
+  is_same_set(kept, named) and is_in_order_of_mention(kept, named)
 }
 
 // Whether an entry is in the map, and has this among its keys.

@@ -25,13 +25,21 @@ pub fn Tally.new(arbiter: Arbiter<K>) -> Tally<K> {
 // Whether the tally accounts for every difference between `before` and `now`.
 pub spec fn Tally.leads_to(self, now: Arbiter<K>) -> Bool {
   every id: Id {
-    @was_active(now, id) == @before.is_active(id)
+    @can_restore(now, id)
+      and @was_active(now, id) == @before.is_active(id)
       and if @before.has(id) and now.has(id) {
         match @old_keys.get(id) {
           some(keys) => @before.keys_of(id) == keys
           none => @before.keys_of(id) == now.keys_of(id)
         }
       }
+  }
+}
+
+spec fn Tally.can_restore(self, now: Arbiter<K>, id: Id) -> Bool {
+  match @undos.first_where(undo => undo.id == id) {
+    some(first) => @before.has_needs(id, first.needs)
+    none => now.has_kept(@before, id)
   }
 }
 
@@ -75,6 +83,7 @@ internal fn Tally.changes(self, arbiter: Arbiter<K>) -> Changes {
   claim arbiter.differs_by(@before, result)
 
   switched = @touched.keys().filter(id => @was_active(arbiter, id) != arbiter.is_active(id))
+  prove switched.all_distinct(id => id)
   Changes {
     displaced: arbiter.ranked(switched.filter(id => @was_active(arbiter, id))),
     activated: arbiter.ranked(switched.filter(id => not @was_active(arbiter, id))),
@@ -83,6 +92,8 @@ internal fn Tally.changes(self, arbiter: Arbiter<K>) -> Changes {
 }
 
 fn Tally.is_rekeyed(self, arbiter: Arbiter<K>, id: Id) -> Bool {
+  claim if @leads_to(arbiter) { result == arbiter.is_rekeyed(@before, id) }
+
   @was_active(arbiter, id)
     and @old_keys.get(id) is some(keys)
     and arbiter.holds_other_than(id, keys)
@@ -97,5 +108,9 @@ internal fn Tally.undo(take self, edit arbiter: Arbiter<K>) {
   proved require arbiter.is_settled() and @leads_to(arbiter)
   claim arbiter.is_settled() and arbiter.has_same_entries(old @before)
 
-  while take @undos.pop() is some(last) { _ = arbiter.put(last.id, last.needs) }
+  while take @undos.pop() is some(last) {
+    invariant arbiter.is_settled() and every id: Id { @can_restore(arbiter, id) }
+
+    _ = arbiter.put(last.id, last.needs)
+  }
 }

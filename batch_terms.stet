@@ -1,0 +1,149 @@
+// The terms that the claims about batches and previews are written in. None of this is compiled.
+
+part of multikey
+
+pub spec fn count_adds<K: Key + Copy + Owned, V: Owned>(steps: [Step<K, V>]) -> Int {
+  steps.count(step => step is :add(_, _, _))
+}
+
+// The entries that the steps remove, in order.
+pub spec fn removed_ids<K: Key + Copy + Owned, V: Owned>(steps: [Step<K, V>]) -> [Id] {
+  last = steps.last() else return []
+  earlier = removed_ids(steps[..steps.size - 1])
+  if last is :remove(id) { earlier + [id] } else { earlier }
+}
+
+// Whether a step names an entry that isn't in the map, or that an earlier step removes.
+pub spec fn MultiKeyMap.is_at_fault(self, steps: [Step<K, V>], at: Int) -> Bool {
+  is_at_fault(@arbiter, steps, at)
+}
+
+spec fn is_at_fault<K: Key + Copy + Owned, V: Owned>(
+  arbiter: Arbiter<K>,
+  steps: [Step<K, V>],
+  at: Int,
+) -> Bool {
+  0 <= at < steps.size
+    and steps[at] is :remove(id) | :amend(id, _, _)
+    and (not arbiter.has(id) or removed_ids(steps[..at]).has(id))
+}
+
+pub spec fn MultiKeyMap.accepts(self, steps: [Step<K, V>]) -> Bool {
+  every at in 0..steps.size { not @is_at_fault(steps, at) }
+}
+
+pub spec fn MultiKeyMap.is_first_fault(self, steps: [Step<K, V>], at: Int) -> Bool {
+  @is_at_fault(steps, at) and every earlier in 0..at { not @is_at_fault(steps, earlier) }
+}
+
+// ## What a batch leaves
+//
+// Its adds get the serials from `first_serial` on, and the last step to give an entry something
+// decides what it has.
+
+spec fn keys_given<K: Key + Copy + Owned, V: Owned>(
+  steps: [Step<K, V>],
+  first_serial: Int,
+  id: Id,
+) -> List<K>? {
+  last = try steps.last()
+  earlier = steps[..steps.size - 1]
+  match last {
+    :add(keys, _, _) if id.serial == first_serial + count_adds(earlier) => keys
+    :amend(named, some(keys), _) if named == id => keys
+    else => keys_given(earlier, first_serial, id)
+  }
+}
+
+spec fn priority_given<K: Key + Copy + Owned, V: Owned>(
+  steps: [Step<K, V>],
+  first_serial: Int,
+  id: Id,
+) -> Int? {
+  last = try steps.last()
+  earlier = steps[..steps.size - 1]
+  match last {
+    :add(_, priority, _) if id.serial == first_serial + count_adds(earlier) => priority
+    :amend(named, _, some(priority)) if named == id => priority
+    else => priority_given(earlier, first_serial, id)
+  }
+}
+
+// Whether `after` has just the entries, keys and priorities that the steps would leave.
+spec fn results_in<K: Key + Copy + Owned, V: Owned>(
+  before: Arbiter<K>,
+  steps: [Step<K, V>],
+  first_serial: Int,
+  after: Arbiter<K>,
+) -> Bool {
+  every id: Id {
+    after.has(id) == is_left(before, steps, first_serial, id)
+      and if after.keys_of(id) is some(kept) {
+        after.priority_of(id)
+            == (priority_given(steps, first_serial, id) else before.priority_of(id))
+          and match keys_given(steps, first_serial, id) {
+            some(named) => is_without_repeats(kept, named)
+            none => before.keys_of(id) == kept
+          }
+      }
+  }
+}
+
+spec fn is_left<K: Key + Copy + Owned, V: Owned>(
+  before: Arbiter<K>,
+  steps: [Step<K, V>],
+  first_serial: Int,
+  id: Id,
+) -> Bool {
+  (before.has(id) and not removed_ids(steps).has(id))
+    or first_serial <= id.serial < first_serial + count_adds(steps)
+}
+
+// Whether the map is as the steps would leave it, if they were made singly on `before`.
+pub spec fn MultiKeyMap.results_from(self, before: MultiKeyMap<K, V>, steps: [Step<K, V>]) -> Bool {
+  @next_serial == before.next_serial + count_adds(steps)
+    and results_in(before.arbiter, steps, before.next_serial, @arbiter)
+    and before.leaves_values(steps, @values)
+}
+
+// Whether each entry that's left has the value that it had, or that its add gave it.
+spec fn MultiKeyMap.leaves_values(self, steps: [Step<K, V>], values: Map<Id, V>) -> Bool {
+  every id: Id {
+    values.has(id) == is_left(@arbiter, steps, @next_serial, id)
+      and if values.get(id) is some(value) {
+        if @has(id) {
+          identical(value, @values[id])
+        } else {
+          is_value_given(steps, @next_serial, id, value)
+        }
+      }
+  }
+}
+
+spec fn is_value_given<K: Key + Copy + Owned, V: Owned>(
+  steps: [Step<K, V>],
+  first_serial: Int,
+  id: Id,
+  value: V,
+) -> Bool {
+  last = steps.last() else return false
+  earlier = steps[..steps.size - 1]
+  match last {
+    :add(_, _, given) if id.serial == first_serial + count_adds(earlier) => identical(value, given)
+    else => is_value_given(earlier, first_serial, id, value)
+  }
+}
+
+// Whether `removed` has each of these entries' values, and says which are active.
+pub spec fn MultiKeyMap.lists_removals(self, ids: [Id], removed: [Removal<V>]) -> Bool {
+  removed.size == ids.size and every at, id in ids {
+    @value_of(id) is some(value)
+      and identical(removed[at].value, value)
+      and removed[at].was_active == @is_active(id)
+  }
+}
+
+// Whether these are the ids with serials `first..end`, in order.
+pub spec fn has_serials(ids: [Id], first: Int, end: Int) -> Bool {
+  ids.size == end - first and every at, id in ids { id.serial == first + at }
+}
