@@ -168,32 +168,43 @@ BadStep is Shown {
 // them, so it has to be able to edit the map, but every later answer is as if it hadn't been
 // called.
 pub fn MultiKeyMap.preview(edit self, steps: [Step<K, V>]) -> Preview fails BadStep {
-  claim @add_count() == (old self).add_count() and every id: Id { @has_kept(old self, id) }
+  claim succeeds == (old self).accepts(steps)
+  claim if fails BadStep { step } { (old self).is_first_fault(steps, step) }
+  claim if succeeds { (old self).foretells(result, steps) }
+  claim @answers_like(old self)
   claim terminates
 
   if @first_fault(steps) is some(step) { fail BadStep { step } }
 
   tally = run_steps(edit @arbiter, @next_serial, steps)
   changes = tally.changes(@arbiter)
+  prove (old self).has_outcome(steps, Outcome { after: @arbiter, changes })
   tally.undo(edit @arbiter)
+  proof arbitration.same_wants_settle_alike(@arbiter, old @arbiter)
 
-  adds = add_positions(steps)
-  Preview {
-    displaced: changes.displaced,
-    activated: changes.activated.map(id => previewed(id, @next_serial, adds)),
-    rekeyed: changes.rekeyed,
-  }
+  activated = previewed(changes.activated, steps, @next_serial)
+  Preview { displaced: changes.displaced, activated, rekeyed: changes.rekeyed }
 }
 
-fn add_positions<K: Key + Copy + Owned, V: Owned>(steps: [Step<K, V>]) -> List<Int> {
-  var positions = List<Int>()
+// Replaces each id that the steps would give out with the position of its add.
+fn previewed<K: Key + Copy + Owned, V: Owned>(
+  ids: [Id],
+  steps: [Step<K, V>],
+  first_serial: Size,
+) -> List<Previewed> {
+  proved require every id in ids { id.serial < first_serial + count_adds(steps) }
+  claim result.size == ids.size
+    and every at, id in ids { names(result[at], steps, first_serial, id) }
+
+  var adds = List<Int>()
   for at, step in steps {
-    if step is :add(_, _, _) { positions.push(at) }
+    invariant adds.size == count_adds(steps[..at])
+    invariant every nth, position in adds { is_nth_add(steps, position, nth) }
+
+    if step is :add(_, _, _) { adds.push(at) }
   }
 
-  positions
-}
-
-fn previewed(id: Id, first_serial: Size, adds: [Int]) -> Previewed {
-  if id.serial < first_serial { :existing(id) } else { :added(adds[id.serial - first_serial]) }
+  ids.map(id => {
+    if id.serial < first_serial { :existing(id) } else { :added(adds[id.serial - first_serial]) }
+  })
 }

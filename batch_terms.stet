@@ -147,3 +147,99 @@ pub spec fn MultiKeyMap.lists_removals(self, ids: [Id], removed: [Removal<V>]) -
 pub spec fn has_serials(ids: [Id], first: Int, end: Int) -> Bool {
   ids.size == end - first and every at, id in ids { id.serial == first + at }
 }
+
+// ## Previews
+
+// Whether a preview says the same as a report, of these steps applied to this map.
+pub spec fn MultiKeyMap.is_preview_of(
+  self,
+  preview: Preview,
+  steps: [Step<K, V>],
+  changes: Changes,
+) -> Bool {
+  preview.displaced == changes.displaced
+    and preview.rekeyed == changes.rekeyed
+    and preview.activated.size == changes.activated.size
+    and every at, id in changes.activated { names(preview.activated[at], steps, @next_serial, id) }
+}
+
+spec fn names<K: Key + Copy + Owned, V: Owned>(
+  entry: Previewed,
+  steps: [Step<K, V>],
+  first_serial: Int,
+  id: Id,
+) -> Bool {
+  match entry {
+    :existing(named) => named == id and id.serial < first_serial
+    :added(at) => is_nth_add(steps, at, id.serial - first_serial)
+  }
+}
+
+spec fn is_nth_add<K: Key + Copy + Owned, V: Owned>(
+  steps: [Step<K, V>],
+  at: Int,
+  nth: Int,
+) -> Bool {
+  0 <= at < steps.size and steps[at] is :add(_, _, _) and count_adds(steps[..at]) == nth
+}
+
+// Whether a preview is the difference between this map and one that the steps would leave.
+pub spec fn MultiKeyMap.foretells(self, preview: Preview, steps: [Step<K, V>]) -> Bool {
+  any outcome: Outcome<K> {
+    @has_outcome(steps, outcome) and @is_preview_of(preview, steps, outcome.changes)
+  }
+}
+
+data Outcome<K: Key + Copy + Owned> { after: Arbiter<K>, changes: Changes }
+
+spec fn MultiKeyMap.has_outcome(self, steps: [Step<K, V>], outcome: Outcome<K>) -> Bool {
+  outcome.after.is_settled()
+    and results_in(@arbiter, steps, @next_serial, outcome.after)
+    and outcome.after.differs_by(@arbiter, outcome.changes)
+}
+
+// Whether the two maps have the same entries, holders and next id.
+pub spec fn MultiKeyMap.answers_like(self, other: MultiKeyMap<K, V>) -> Bool {
+  @add_count() == other.add_count()
+    and (every id: Id {
+      @has_kept(other, id) and @is_active(id) == other.is_active(id)
+    })
+    and every key: K { @holder(key) == other.holder(key) }
+}
+
+// A preview of one map says what the same steps report, on any map that answers like it.
+pub proof fn a_preview_comes_true<K: Key + Copy + Owned, V: Owned>(
+  asked: MultiKeyMap<K, V>,
+  preview: Preview,
+  steps: [Step<K, V>],
+  before: MultiKeyMap<K, V>,
+  after: MultiKeyMap<K, V>,
+  changes: Changes,
+) {
+  require asked.foretells(preview, steps), before.answers_like(asked)
+  require after.results_from(before, steps), after.differs_by(before, changes)
+  claim asked.is_preview_of(preview, steps, changes)
+
+  actual = Outcome { after: after.arbiter, changes }
+  prove asked.has_outcome(steps, actual)
+  prove every foretold: Outcome<K> {
+    if asked.has_outcome(steps, foretold) { foretold.changes == changes }
+  } by {
+    outcomes_agree(asked, steps, foretold, actual)
+  }
+}
+
+proof fn outcomes_agree<K: Key + Copy + Owned, V: Owned>(
+  map: MultiKeyMap<K, V>,
+  steps: [Step<K, V>],
+  a: Outcome<K>,
+  b: Outcome<K>,
+) {
+  require map.has_outcome(steps, a), map.has_outcome(steps, b)
+  claim a.changes == b.changes
+
+  arbitration.same_wants_settle_alike(a.after, b.after)
+  arbitration.rankings_agree(a.after, a.changes.displaced, b.changes.displaced)
+  arbitration.rankings_agree(a.after, a.changes.activated, b.changes.activated)
+  arbitration.rankings_agree(a.after, a.changes.rekeyed, b.changes.rekeyed)
+}

@@ -2,7 +2,7 @@
 // calls can make. This file is only here for its proofs, and the package's users can't import it.
 // proofs/types.stet chooses the types that it's proved for, so cite each new rule there.
 
-import ./multikey { Id, MultiKeyMap }
+import ./multikey { Id, MultiKeyMap, Step }
 
 spec fn clashes<K: Key + Copy + Owned, V: Owned>(map: MultiKeyMap<K, V>, a: Id, b: Id) -> Bool {
   any key: K { map.needs(a, key) and map.needs(b, key) }
@@ -143,4 +143,22 @@ spec fn is_same_but_for_a_value<K: Key + Copy + Owned, V: Owned>(
       and map.is_active(id) == before.is_active(id)
       and (id == edited or map.has_kept(before, id))
   }
+}
+
+// Applying a batch after its preview reports what the preview said, or is refused at the same step.
+pub fn a_batch_does_as_previewed<K: Key + Copy + Owned, V: Owned>(
+  edit map: MultiKeyMap<K, V>,
+  take steps: List<Step<K, V>>,
+) -> ProofOnly<Bool> {
+  claim result
+
+  preview = map.preview(steps) catch foretold {
+    _ = map.apply(steps) catch refusal { return proof_only(refusal.step == foretold.step) }
+    return proof_only(false)
+  }
+
+  spec before = map
+  applied = map.apply(steps) catch _ { return proof_only(false) }
+  proof multikey.a_preview_comes_true(old map, preview, old steps, before, map, applied.changes)
+  proof_only((old map).is_preview_of(preview, old steps, applied.changes))
 }

@@ -49,7 +49,6 @@ fn use_everything<K: Key + Copy + Owned, V: Owned>(key: K, new_value: fn() -> V)
   proved.edit_by_key(edit map, key, new_value())
   _ = map.blockers(id)
   _ = map.amend(id, [key], 1)
-  _ = map.apply([:add([key], 0, new_value())]) catch _ {}
-  _ = map.preview([:remove(id)]) catch _ {}
+  _ = proved.a_batch_does_as_previewed(edit map, [:add([key], 0, new_value())])
   _ = map.remove(id)
 }
