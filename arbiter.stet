@@ -172,17 +172,20 @@ fn Arbiter.follow(edit self, edit chain: Chain<K>, until: Rank? = none) {
   claim @has_followed(chain, until)
   claim @has_same_entries(old self) and chain.has_same_start(old chain)
 
+  // A user's release doesn't use the claims, so it needs this, and its test, to see the loop end.
+  var reached = chain.latest
   loop {
     // Each turn starts with every entry decided, and ends at a weaker one than the last.
     invariant @is_mid_chain(chain) and @is_decided(chain, chain.latest)
-    decreases (chain.latest.priority() - Int.min_value(), Int.max_value() - chain.latest.id.serial)
+    invariant reached == chain.latest
+    decreases (reached.priority() - Int.min_value(), Int.max_value() - reached.id.serial)
 
     @call_lines(edit chain)
     rank = chain.called.first() else break
     if until is some(limit) and limit < rank { break }
 
-    // A user's release doesn't use the claims, so it needs this test to see that the loop ends.
-    if rank <= chain.latest { never }
+    if rank <= reached { never }
+    reached = rank
     @retry(rank, edit chain)
   }
 }

@@ -40,7 +40,7 @@ release_and_check
 
 echo "A program with types of its own"
 cat > src/main.stet <<'PROGRAM'
-import local/multikey { MultiKeyMap }
+import local/multikey { MultiKeyMap, Step }
 
 type Resource = room(Text) | projector
 data Slot { resource: Resource, hour: u8 }
@@ -57,6 +57,14 @@ fn main() {
   Console.print("{slots.blockers(talk)?.size else 0} of {slots.size()}")  // 1 of 2
   Console.print(slots.remove(exam)?.value.owner else "nobody")            // Bo
   Console.print(slots.get(projector)?.owner else "nobody")                // Ann
+
+  steps: List<Step<Slot, Ticket>> = [:remove(talk), :add([hall], 0, Ticket { owner: "Cy" })]
+  Console.print("{slots.amend(talk, [hall])?.rekeyed else []}")  // [#0]
+  Console.print("{slots.preview(steps).activated.size}")         // 1
+  Console.print(slots.apply(steps).removed[0].value.owner)       // Ann
+  _ = slots.apply([:add([], 0, Ticket { owner: "Di" }), :remove(talk)]) catch refusal {
+    Console.print("{refusal.step} {refusal.values[0].owner}")  // 1 Di
+  }
 
   var tiles = MultiKeyMap<(Int, Int), F64>.new()
   rug = tiles.add([(0, 0), (0, 1)], 1, 2.5).id
@@ -93,6 +101,9 @@ fn main() {
   Console.print(bookings.get(:projector) else "free")  // talk
   _ = bookings.remove(talk)
   Console.print(bookings.get(:projector) else "free")  // film
+  Console.print("{bookings.preview([:add([:projector], 3, "exam")]).displaced}")  // [#0]
+  exam = bookings.apply([:add([:projector], 3, "exam")]).ids[0]
+  Console.print("{bookings.amend(exam, priority: 0)?.activated else []}")  // [#0]
 }
 PROGRAM
 release_and_check
@@ -112,6 +123,9 @@ fn main() {
   Console.print("{map.priority_of(talk) else 0}")                                  // 1
   Console.print("{map.ids()} {map.size()} {map.holder("room") == talk}")           // [#0] 1 true
   Console.print("{map.keys_of(talk) else []} {map.blockers(talk) == []}")          // ["room"] true
+  Console.print("{map.amend(talk, ["hall"], 2)?.rekeyed else []}")                 // [#0]
+  Console.print("{map.preview([:amend(talk, ["lab"], none)]).rekeyed}")            // [#0]
+  Console.print("{map.apply([:add(["lab"], 0, "exam")]).ids}")                     // [#1]
   Console.print(map.remove(talk)?.value else "gone")                               // talk
 }
 PROGRAM
