@@ -208,7 +208,7 @@ pub spec fn MultiKeyMap.answers_like(self, other: MultiKeyMap<K, V>) -> Bool {
 }
 
 // A preview of one map says what the same steps report, on any map that answers like it.
-pub proof fn a_preview_comes_true<K: Key + Copy + Owned, V: Owned>(
+internal proof fn a_preview_comes_true<K: Key + Copy + Owned, V: Owned>(
   asked: MultiKeyMap<K, V>,
   preview: Preview,
   steps: [Step<K, V>],

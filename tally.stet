@@ -82,13 +82,45 @@ internal fn Tally.changes(self, arbiter: Arbiter<K>) -> Changes {
   proved require @leads_to(arbiter)
   claim arbiter.differs_by(@before, result)
 
-  switched = @touched.keys().filter(id => @was_active(arbiter, id) != arbiter.is_active(id))
-  prove switched.all_distinct(id => id)
   Changes {
-    displaced: arbiter.ranked(switched.filter(id => @was_active(arbiter, id))),
-    activated: arbiter.ranked(switched.filter(id => not @was_active(arbiter, id))),
-    rekeyed: arbiter.ranked(@old_keys.keys().filter(id => @is_rekeyed(arbiter, id))),
+    displaced: @switched(arbiter, was_active: true),
+    activated: @switched(arbiter, was_active: false),
+    rekeyed: @rekeyed(arbiter),
   }
+}
+
+// Lists the entries that were active and now wait, or those that weren't active and now are.
+fn Tally.switched(self, arbiter: Arbiter<K>, was_active: Bool) -> List<Id> {
+  proved require every id: Id { @was_active(arbiter, id) == @before.is_active(id) }
+  claim arbiter.is_ranked(result)
+  claim every id: Id {
+    result.has(id)
+      == (arbiter.has(id)
+        and @before.is_active(id) == was_active
+        and arbiter.is_active(id) != was_active)
+  }
+
+  arbiter.ranked(@touched.keys().filter(id => {
+    @was_active(arbiter, id) == was_active and arbiter.is_active(id) != was_active
+  }))
+}
+
+fn Tally.rekeyed(self, arbiter: Arbiter<K>) -> List<Id> {
+  proved require @leads_to(arbiter)
+  claim arbiter.is_ranked(result)
+  claim every id: Id { result.has(id) == arbiter.is_rekeyed(@before, id) }
+
+  var ids = List<Id>()
+  for id, _ in @old_keys {
+    invariant ids.all_distinct(other => other)
+    invariant every other: Id {
+      ids.has(other) == (not _rest.has(other) and arbiter.is_rekeyed(@before, other))
+    }
+
+    if @is_rekeyed(arbiter, id) { ids.push(id) }
+  }
+
+  arbiter.ranked(ids)
 }
 
 fn Tally.is_rekeyed(self, arbiter: Arbiter<K>, id: Id) -> Bool {
