@@ -209,6 +209,7 @@ pub proof fn same_wants_settle_alike<K: Key + Copy + Owned>(a: Arbiter<K>, b: Ar
   claim every id: Id { a.is_active(id) == b.is_active(id) }
   claim every key: K { a.holder(key) == b.holder(key) }
 
+  // An entry that waits in either one waits in the other.
   prove every rank: Rank { a.waiting.has(rank) == b.waiting.has(rank) } by {
     waits_in_both(a, b, rank)
     waits_in_both(b, a, rank)
