@@ -4,7 +4,7 @@ A map in which each entry holds a whole set of keys or none of them. A plug-in m
 Add it to a program with `stet add DIR local/multikey`, where DIR is this folder.
 
 ```stet
-import local/multikey { MultiKeyMap }
+import local/multikey { MultiKeyMap, Step }
 
 fn main() {
   var bookings = MultiKeyMap<Text, Text>.new()
@@ -22,6 +22,17 @@ fn main() {
 
   _ = bookings.remove(exam.id)
   Console.print(bookings.get("projector") else "free")          // talk
+
+  // The talk moves to the hall, and keeps its id and its age.
+  moved = bookings.amend(talk, keys: ["hall", "projector"])
+  Console.print("{moved?.rekeyed == [talk]}")                   // true
+
+  // Ask what replacing it with a party would do, and then do that.
+  steps: List<Step<Text, Text>> = [:remove(talk), :add(["hall"], 0, "party")]
+  preview = bookings.preview(steps)
+  Console.print("{preview.activated == [:existing(film), :added(1)]}")    // true
+  applied = bookings.apply(steps)
+  Console.print("{applied.changes.activated == [film, applied.ids[0]]}")  // true
 }
 ```
 
@@ -34,19 +45,36 @@ A `MultiKeyMap<K, V>` has keys of any type that a Map's could be, as long as the
 |-|-|
 | `add(keys, priority, value)` | Adds an entry, and returns its `id` and the `changes`. |
 | `remove(id)` | Removes an entry, and returns its `value`, whether it `was_active` and the `changes`. Returns none if it isn't in the map. |
+| `amend(id, keys: …, priority: …)` | Gives an entry new keys, a new priority or both, and returns the changes. It keeps its id, its value, its age and whatever isn't given. Returns none if it isn't in the map. |
+| `apply(steps)`, `preview(steps)` | Makes several changes as one, or says what that would do. See below. |
 | `get(key)`, `holder(key)` | The value, or the id, of the active entry that holds the key. |
 | `blockers(id)` | Each `key` of the entry's that a stronger entry holds, with that `holder`. It's empty for an active entry. |
 | `is_active(id)`, `has(id)` | Whether the entry holds its keys, and whether it's in the map at all. |
 | `value_of(id)`, `keys_of(id)`, `priority_of(id)` | The entry's value, keys and priority, as they are now. |
 | `ids()`, `size()` | All the entries, strongest first, and their number. |
 
-- `changes.displaced` lists the entries that were active and now wait, and `changes.activated` those that are newly active. Both lists are strongest first. Act on the displaced ones first. A new entry is in `activated` if it got its keys, but a removed one is in neither list, so every listed id can be looked up.
-- A value can be edited in place, through `get` or `value_of`. To change an entry's keys or priority, remove it and add it again, which makes it the newest.
+- `changes.displaced` lists the entries that were active and now wait, `changes.activated` those that are newly active, and `changes.rekeyed` those that stayed active and now hold a different set of keys. Each list is strongest first, by the priorities after the change. Have the displaced and the rekeyed give up their old keys before anyone takes new ones. A new entry is in `activated` if it got its keys, but a removed one is in neither list, so every listed id can be looked up.
+- A value can be edited in place, through `get` or `value_of`.
+- Ids sort oldest first.
 - Use an id only with the map that returned it. Nothing checks this, and another map's id can find or remove the wrong entry. A copy of a map counts as another, for the ids that are returned after it's made.
+
+## Batches and previews
+A batch is a list of steps. A `Step<K, V>` is `:add(keys, priority, value)`, `:remove(id)` or `:amend(id, keys, priority)`, where `none` keeps the keys or the priority. A remove or an amendment has to name an entry that was in the map before the batch, and that no earlier step removes. A step's number is its index in the list, so the first is 0.
+
+`apply(steps)` leaves the map as if the steps were made singly, in order. It returns:
+- `ids`, the new entries' ids, in the order of their steps;
+- `removed`, each removed entry's `value` and whether it `was_active` before the batch, in the order of their steps;
+- `changes`, which compares the map before the batch with the map after it.
+
+If a step is at fault, it does nothing, and fails with `Refused { step, values }`. That has the first such step, and the values of all the batch's adds, in order.
+
+`preview(steps)` only borrows the steps, so you can apply them afterward, even if their values can't be copied. It returns the three lists that `apply` would report now, or fails with `BadStep { step }`. Each item of its `activated` is `:existing(id)`, or `:added(step)` for a new entry. The other two lists can't have new entries, so they hold plain ids. A preview makes the steps and undoes them, so it needs a map that you can edit, but it changes no later answer or id.
 
 ## What a change costs
 A waiting entry stands in line for one key that a stronger entry holds, and isn't looked at until that key comes free. Then the line is tried in order, only until someone takes the key. So a change visits the entries that it displaces or activates, and those that it tries and finds blocked on another key. Each visit costs at most a few hash lookups for each of the entry's keys, and a few searches of sorted lines.
 
+- An amendment is one chain. The entry is decided again at its new rank, before any weaker one can take its keys, so it doesn't set off the chains that a remove and an add would.
+- A batch follows each step's chain in turn, even one that a later step undoes. It takes about twice as long as its steps would singly, and a preview about three times.
 - Entries that have been turned away by the same keys form a *crowd*, and only its strongest is tried. So if thousands of entries want a few keys that are held by turns, they soon form a few crowds, and the cost of a turn no longer depends on how many there are. Now and then an entry leaves its crowd and starts over, so a key that no longer matters doesn't keep crowds apart.
 - The search for a blocked key resumes where it last ended. So an entry whose many keys come free one by one doesn't search them all each time. It does go through the keys that its crowd shares, which matters only if hundreds of entries share hundreds of keys.
 
@@ -55,24 +83,30 @@ The worst case is many entries that keep being turned away, each by a different 
 With a million entries, adding or removing one took up to about 3 µs on average in test/scale.stet, and a chain through all of them took under a second.
 
 ## What's proved
-After any adds and removes (proved.stet, and the claims in multikey.stet):
+After any adds, removes, amendments, batches and previews (proved.stet, and the claims in multikey.stet and batch.stet):
 - No two active entries share a key. An active entry holds all of its keys, and a waiting one holds none.
-- The active entries are exactly those that you get by taking all entries by priority, then age, and skipping each that clashes with one already taken.
+- The active entries are exactly those that you get by taking all entries by current priority, then original age, and skipping each that clashes with one already taken.
 - Every waiting entry is blocked by an active one that outranks it. `blockers` names all of those and no others, in the order of the entry's keys.
-- `changes` lists exactly the entries that were activated or displaced, once each and strongest first.
-- A new entry has the keys, priority and value that it was given, and no add or remove loses another entry or alters its keys or value.
+- `changes` lists exactly the entries that were activated, displaced or rekeyed between the start of the call and its end, once each and strongest first.
+- A new entry has the keys, priority and value that it was given, and no change loses an entry that it doesn't name, or alters its keys, priority or value.
+- An amended entry has the keys and priority that it was given, and keeps the rest.
+- After a batch, each entry has the keys and priority that the last step to give any gave it, and its own value. The batch returns the right ids and removed entries, in order.
+- A batch or a preview is refused just when a step is at fault, and names the first.
+- Applying a batch after its preview reports exactly what the preview said, or is refused at the same step.
+- A refused batch changes nothing. A preview leaves every entry's keys, priority and value, which entries are active, each key's holder and the next id as they were.
 - A key that's named twice counts once, and keeps the place where it was first named.
 - `ids()` lists every entry, strongest first, and `size()` is their number. No id is given out twice, even after its entry is removed.
 - Replacing a value through `get` or `value_of` leaves alone the other values, every entry's keys, and which entries are active.
-- A change tries another entry only if that was waiting for a key whose holder it removed or displaced, and tries none twice (`retry` in arbiter.stet).
-- Every add and remove ends. No lookup or sum in the package's own code can fail, unless a counter passes 2^56 (proofs/types.stet).
+- An add, a remove or an amendment tries another entry only if that was waiting for a key whose holder it removed, amended or displaced, and tries none twice (`retry` in arbiter.stet).
+- Every add, remove, amendment, batch and preview ends. No lookup or sum in the package's own code can fail, unless a counter passes 2^56 (proofs/types.stet).
 
 The package is generic, and the proofs are checked for five pairs of key and value (proofs/types.stet): Ints, bytes with no value, texts, a tuple with a list, and a record that holds a variant with a value that can't be copied. They assume the claims of Stet's own collections.
 
-If your program has any claim of its own, its release proves some of the package's claims again, for your types. That takes about fifteen seconds, and `proofs/found/` in your project then saves the search. It fails if your key is or holds a variant with just one case, such as `type Resource = room(Text)`, so use a record or add a second case. The package can't be used under `must not panic`.
+If your program has any claim of its own, its release proves some of the package's claims again, for your types. That takes about half a minute, and `proofs/found/` in your project then saves the search. It fails if your key is or holds a variant with just one case, such as `type Resource = room(Text)`, so use a record or add a second case. The package can't be used under `must not panic`.
 
 These are only tested:
-- How long a change takes, including how many of the entries that want a freed key are tried. For each of several shapes, some of them drawn at random, test/scale.stet compares the time for one large map with that for many small ones.
+- That a refused batch gives back the values of its adds.
+- How long a change or a preview takes, including how many of the entries that want a freed key are tried. For each of several shapes, some of them drawn at random, test/scale.stet compares the time for one large map with that for many small ones.
 - That a program which adds the package can be released, and that the example above prints what it shows (test/users_release.sh).
 
-The tests also compare the map, after every change, with a model that works everything out from scratch. They do that for Ints, texts, tuples and a user's own types.
+The tests also compare the map, after every change and preview, with a model that works everything out from scratch. They do that for Ints, texts, tuples and a user's own types.
