@@ -1,8 +1,8 @@
 import system { FakeLog, FakeStdout }
 
-test "the demo shows a displacement, a return and what blocks each" {
+test "the demo shows a displacement, a return, what blocks each, an amendment and a batch" {
   var stdout = FakeStdout.new()
-  with Console = edit stdout, Log = FakeLog.new() { main() }
+  with Console = edit stdout, Log = FakeLog.new() { expect main() == 0 }
   expect stdout.out.utf8_lossy().lines() == [
     "Install Search",
     "  Search is on",
@@ -18,5 +18,12 @@ test "the demo shows a displacement, a return and what blocks each" {
     "  Search is on",
     "ctrl+g runs Search",
     "ctrl+b runs nothing",
+    "Rebind Search",
+    "  Search has new shortcuts",
+    "  Go to line is on",
+    "Upgrade Search to Search 2",
+    "  This will turn off Go to line",
+    "  Go to line is off, since Search 2 has ctrl+g",
+    "  Search 2 is on",
   ]
 }
