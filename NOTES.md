@@ -1,22 +1,25 @@
 # Notes
 
 ## Open questions
-None.
+- **What should a rename do if some entry already needs the new key?** The ticket doesn't say. Its rules allow no refusal, so the two keys become one, and rule 3 decides who holds it. That can displace an entry and set off a chain, and renaming the key back doesn't part them again. An entry that needed both has the key once, at the earlier of its two places (rule 8). If that entry stays active it's listed as rekeyed, since it lost the old key.
+- **May a rename take time in proportion to the whole map?** It reads every entry's keys, to find those that wait and need the old one. An index of who needs each key would avoid that, but in a trial it made the other calls about 15% to 40% slower, and the ticket says that they stay about as fast.
 
 ## Rules that must always hold
-A *change* is an add, a remove, an amendment or a batch.
+A *change* is an add, a remove, an amendment, a batch or a rename.
 1. No key ever has two active holders.
 2. An active entry holds all of its keys, and a waiting entry holds none.
 3. The active entries are exactly those that you'd get by taking all entries by current priority, then original age, and skipping each that clashes with one already taken.
 4. Every waiting entry is blocked by an active one that outranks it, and can find out which, and on what key.
 5. A change's report is exactly the difference between the map before it and after it: the entries that it displaced, activated or rekeyed, once each, and strongest first by the priorities after it.
-6. An entry stays in the map, with its id, its age and its value, until it's removed. Only an amendment that names it changes its keys or its priority.
-7. A change or a preview follows only its own chains, however many other entries there are. An amendment that displaces and activates nobody is quick, even at the head of a long chain.
-8. A key that an entry names twice counts once. `keys_of` and `blockers` give keys in the order in which they were first named, in the add or in the latest amendment that gave keys.
+6. An entry stays in the map, with its id, its age and its value, until it's removed. Only an amendment that names it changes its priority, and only that or a rename of one of its keys changes its keys.
+7. A change or a preview follows only its own chains, however many other entries there are. An amendment that displaces and activates nobody is quick, even at the head of a long chain. A rename also reads each entry's keys once (see above).
+8. A key that an entry names twice counts once. `keys_of` and `blockers` give keys in the order in which they were first named, in the add or in the latest amendment that gave keys. A renamed key keeps its place.
 9. A program that adds the package can be released, whatever its keys and values are.
 10. A batch leaves the map as its steps would singly, in order, or else is refused as a whole.
 11. A preview says exactly what applying the batch would report.
 12. A preview or a refused batch leaves no trace: every later answer, and every later id, is as if it had never been asked.
+13. After a key is renamed to another, no entry needs the old one, and every entry that needed it needs the new one.
+14. A rename adds no entry and loses none, and changes no entry's id, value, priority or age.
 
 ### Their limits
 The owner has accepted these.
