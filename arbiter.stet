@@ -81,6 +81,12 @@ pub fn Arbiter.is_active(self, id: Id) -> Bool {
   @rank_of(id) is some(rank) and not @waiting.has(rank)
 }
 
+// Lists the entries that need a key. This reads every entry, since an index would slow each add and
+// remove. A key's line isn't enough, as an entry that needs it may be waiting for another.
+pub fn Arbiter.needing(self, key: K) -> List<Id> {
+  @wanted.filter_map((id, needs) => if needs.keys.has(key) { id } else { none })
+}
+
 // Whether an entry is active, and holds a different set of keys from these.
 pub fn Arbiter.holds_other_than(self, id: Id, keys: [K]) -> Bool {
   claim result == (@is_active(id) and @keys_of(id) is some(held) and not is_same_set(held, keys))

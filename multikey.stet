@@ -5,7 +5,7 @@
 
 pub module
 
-part batch, batch_terms
+part batch, batch_terms, rename
 
 import ./arbiter as arbitration { Arbiter, is_same_set }
 import ./id as entry_id

@@ -1,0 +1,101 @@
+import multikey { Blocker, Changes, Id, MultiKeyMap }
+
+fn new_map() -> MultiKeyMap<Text, Text> { MultiKeyMap.new() }
+
+fn blocker(holder: Id, key: Str) -> Blocker<Text> { Blocker { key, holder } }
+
+test "an active entry holds a renamed key in the same place, and keeps all else" {
+  var map = new_map()
+  talk = map.add(["room", "projector"], 2, "talk").id
+  expect map.rename("room", "hall") == Changes { rekeyed: [talk] }
+  expect map.keys_of(talk) == ["hall", "projector"] and map.ids() == [talk]
+  expect map.value_of(talk) == "talk" and map.priority_of(talk) == 2
+  expect map.get("hall") == "talk" and map.get("room") is none
+}
+
+test "those that wait for a renamed key wait for its new name" {
+  var map = new_map()
+  a = map.add(["room"], 2, "A").id
+  b = map.add(["desk", "room"], 1, "B").id
+  c = map.add(["room"], 0, "C").id
+  expect map.rename("room", "hall") == Changes { rekeyed: [a] }
+  expect map.keys_of(b) == ["desk", "hall"] and map.blockers(b) == [blocker(a, "hall")]
+  expect map.remove(a)?.changes == Changes { activated: [b] }
+  expect map.blockers(c) == [blocker(b, "hall")]
+}
+
+test "a key that nobody holds is renamed in an entry that waits for another" {
+  var map = new_map()
+  film = map.add(["projector"], 2, "film").id
+  talk = map.add(["room", "projector"], 1, "talk").id
+  expect map.rename("room", "hall") == Changes {} and map.keys_of(talk) == ["hall", "projector"]
+  expect map.remove(film)?.changes == Changes { activated: [talk] }
+  expect map.get("hall") == "talk" and map.get("room") is none
+}
+
+test "renaming a key that nobody needs, or a key to itself, changes nothing" {
+  var map = new_map()
+  a = map.add(["room"], 1, "A").id
+  expect map.rename("attic", "loft") == Changes {} and map.rename("room", "room") == Changes {}
+  expect map.holder("room") == a and "{map.add([], 0, "B").id}" == "#1"
+}
+
+test "the old name is then a key like any other" {
+  var map = new_map()
+  a = map.add(["room"], 1, "A").id
+  _ = map.rename("room", "hall")
+  b = map.add(["room"], 5, "B")
+  expect b.changes == Changes { activated: [b.id] } and map.holder("hall") == a
+  c = map.add(["hall"], 5, "C")
+  expect c.changes == Changes { displaced: [a], activated: [c.id] }
+}
+
+test "two keys can swap names by way of a third" {
+  var map = new_map()
+  a = map.add(["east"], 1, "A").id
+  b = map.add(["west"], 1, "B").id
+  c = map.add(["east", "west"], 0, "C").id
+  expect map.rename("east", "spare") == Changes { rekeyed: [a] }
+  expect map.rename("west", "east") == Changes { rekeyed: [b] }
+  expect map.rename("spare", "west") == Changes { rekeyed: [a] }
+  expect map.keys_of(c) == ["west", "east"]
+  expect map.blockers(c) == [blocker(a, "west"), blocker(b, "east")]
+}
+
+test "a rename goes by the keys that entries have been amended to" {
+  var map = new_map()
+  a = map.add(["room"], 2, "A").id
+  b = map.add(["desk"], 1, "B").id
+  _ = map.amend(a, keys: ["lab"])
+  _ = map.amend(b, keys: ["room"])
+  expect map.rename("room", "hall") == Changes { rekeyed: [b] }
+  expect map.keys_of(a) == ["lab"] and map.keys_of(b) == ["hall"]
+}
+
+test "renaming a key to one that a weaker entry holds displaces it, and frees its other keys" {
+  var map = new_map()
+  talk = map.add(["room"], 2, "talk").id
+  exam = map.add(["hall", "projector"], 2, "exam").id
+  film = map.add(["projector"], 1, "film").id
+  changes = map.rename("room", "hall")
+  expect changes == Changes { displaced: [exam], activated: [film], rekeyed: [talk] }
+  expect map.blockers(exam) == [blocker(talk, "hall")]
+}
+
+test "renaming a key to one that a stronger entry holds displaces its own holder" {
+  var map = new_map()
+  exam = map.add(["hall"], 3, "exam").id
+  talk = map.add(["room", "projector"], 2, "talk").id
+  party = map.add(["projector", "room"], 1, "party").id
+  film = map.add(["projector"], 0, "film").id
+  expect map.rename("room", "hall") == Changes { displaced: [talk], activated: [film] }
+  expect map.blockers(party) == [blocker(exam, "hall")]
+}
+
+test "an entry that needed both names has the new one once, at the earlier place" {
+  var map = new_map()
+  a = map.add(["room", "desk", "hall"], 1, "A").id
+  b = map.add(["hall", "desk", "room"], 0, "B").id
+  expect map.rename("room", "hall") == Changes { rekeyed: [a] }
+  expect map.keys_of(a) == ["hall", "desk"] and map.keys_of(b) == ["hall", "desk"]
+}
