@@ -109,6 +109,19 @@ fn Pair.amend(edit self, id: Id, keys: List<Int>?, priority: Int?) {
   @expect_agreement()
 }
 
+fn Pair.rename(edit self, old_key: Int, new_key: Int) {
+  before = active_among(@entries)
+  changes = @map.rename(@key_for(old_key), @key_for(new_key))
+  for edit entry in @entries {
+    for edit key in entry.keys {
+      if key == old_key { key = new_key }
+    }
+  }
+
+  @expect_changes(changes, before)
+  @expect_agreement()
+}
+
 fn Pair.make_singly(edit self, step: Edit) {
   match step {
     :add(keys, priority) => @add(keys, priority)
@@ -250,7 +263,11 @@ type SmallEdit =
   | remove(u8)
   | amend(u8, List<SmallKey>?, SmallPriority?)
 
-type Call = single(SmallEdit) | batch(List<SmallEdit>) | preview(List<SmallEdit>)
+type Call =
+  | single(SmallEdit)
+  | batch(List<SmallEdit>)
+  | preview(List<SmallEdit>)
+  | rename(SmallKey, SmallKey)
 
 fn as_ints(keys: List<SmallKey>) -> List<Int> { keys.map(key => Int(key)) }
 
@@ -279,6 +296,7 @@ fn follow_calls<K: Key + Copy + Owned, V: Equal + Copy + Owned>(
       :single(small) => if pair.edit_for(small) is some(step) { pair.make_singly(step) }
       :batch(edits) => pair.apply(edits.filter_map(small => pair.edit_for(small)))
       :preview(edits) => pair.preview(edits.filter_map(small => pair.edit_for(small)))
+      :rename(old_key, new_key) => pair.rename(old_key, new_key)
     }
   }
 }
@@ -394,5 +412,35 @@ test "so does a long run of batches and previews on a crowded map" {
     edits = List.filled_by(rng.below(8), _ => pair.draw_edit(edit rng))
     if rng.below(2) == 0 { pair.preview(edits) }
     if rng.below(4) != 0 { pair.apply(edits) }
+  }
+}
+
+test "so does every rename among three entries and three keys, and emptying the map afterward" {
+  key_sets: List<List<Int>> = [[0], [1], [2], [0, 1], [1, 2], [2, 0], [1, 2, 0]]
+  var pair = int_pair(4)
+  for _ in 0..3 { pair.add(key_sets[each(0..key_sets.size)], each(0..2)) }
+
+  // Key 1 may be in use, and key 3 never is.
+  pair.rename(0, each(1, 3))
+  for entry in ranked(pair.entries) { pair.remove(entry.id) }
+}
+
+test "so does a run in which the keys that crowds share are renamed" {
+  var rng = random.new(each(1, 2, 3))
+  var pair = int_pair(6)
+  pair.add([0], 4)
+  for _ in 0..4 {
+    for _ in 0..6 { pair.add(List.filled_by(6, _ => rng.below(6)), rng.below(4)) }
+    for _ in 0..20 { pair.amend(copy pair.issued[0], [rng.below(6)], none) }
+    pair.rename(rng.below(6), rng.below(6))
+  }
+}
+
+test "so does a long run of renames among other changes on a crowded map" {
+  var rng = random.new(each(1, 2, 3))
+  var pair = int_pair(each(8, 40))
+  for _ in 0..80 {
+    pair.apply(List.filled_by(rng.below(8), _ => pair.draw_edit(edit rng)))
+    pair.rename(rng.below(pair.key_count), rng.below(pair.key_count))
   }
 }
