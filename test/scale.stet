@@ -75,6 +75,8 @@ fn main() {
   run("previews beside a chain and through it", size, previewed_chain)
   run("amendments and previews ahead of a crowd", size, ahead_of_a_crowd)
   run("batches that name every entry", size, large_batches)
+  run("renames ahead of a crowd and a chain", size, renamed_ahead_of_a_chain)
+  run("renames in an entry with many keys", size, renamed_in_wide_entry)
 }
 
 // Each entry shares a key with the next, so a new head flips every one of them.
@@ -334,6 +336,33 @@ fn large_batches(trial: Trial, size: Int) {
   trial.check(preview_of(edit map, moves) == Preview { rekeyed: ids })
   trial.check(apply(edit map, moves).changes == Changes { rekeyed: ids })
   trial.check(apply(edit map, ids.map(id => BookingStep.remove(id))).removed.size == size)
+}
+
+// A crowd waits for key -1. Any of them that got it, even for a moment, would flip the whole chain.
+fn renamed_ahead_of_a_chain(trial: Trial, size: Int) {
+  var map = Bookings.new()
+  head = add_chain(edit map, size / 2)
+  holder = map.add([-1], 2, ()).id
+  for _ in 0..size / 2 { _ = map.add([-1, 0], 1, ()) }
+  trial.check(map.rename(-1, -2) == Changes { rekeyed: [holder] })
+
+  // The holder loses the key to a stronger entry, which then takes the head's.
+  stronger = map.add([-3], 3, ()).id
+  trial.check(map.rename(-2, -3) == Changes { displaced: [holder] })
+  changes = map.rename(-3, 0)
+  trial.check(changes.rekeyed == [stronger] and changes.displaced.first() == head)
+  trial.check(changes.displaced.size + changes.activated.size == size / 2)
+}
+
+// One entry holds every key, and another waits for them all.
+fn renamed_in_wide_entry(trial: Trial, size: Int) {
+  var map = Bookings.new()
+  keys = List.filled_by(size, key => key)
+  holder = map.add(keys, 1, ()).id
+  waiter = map.add(keys, 0, ()).id
+  trial.check(map.rename(0, -1) == Changes { rekeyed: [holder] })
+  trial.check(map.rename(-1, size - 1) == Changes { rekeyed: [holder] })
+  trial.check(map.blockers(waiter)?.size == size - 1)
 }
 
 fn preview_of(edit map: Bookings, steps: [BookingStep]) -> Preview {
