@@ -84,6 +84,11 @@ pub fn Arbiter.is_active(self, id: Id) -> Bool {
 // Lists the entries that need a key. This reads every entry, since an index would slow each add and
 // remove. A key's line isn't enough, as an entry that needs it may be waiting for another.
 pub fn Arbiter.needing(self, key: K) -> List<Id> {
+  claim result.all_distinct(id => id)
+  claim every id: Id {
+    result.has(id) == (@keys_of(id) is some(keys) and keys.has(key))
+  }
+
   @wanted.filter_map((id, needs) => if needs.keys.has(key) { id } else { none })
 }
 

@@ -10,6 +10,7 @@ part batch, batch_terms, rename
 import ./arbiter as arbitration { Arbiter, is_same_set }
 import ./id as entry_id
 import ./needs { Needs }
+import ./rank { make_rank }
 import ./tally { Tally }
 
 // Names an entry of the map that returned it, and is never reused by that map. Ids sort oldest

@@ -162,3 +162,62 @@ pub fn a_batch_does_as_previewed<K: Key + Copy + Owned, V: Owned>(
   proof multikey.a_preview_comes_true(old map, preview, old steps, before, map, applied.changes)
   proof_only((old map).is_preview_of(preview, old steps, applied.changes))
 }
+
+// A rename to a key that nobody needs displaces nobody, and lets nobody in.
+pub fn rename_to_an_unused_key<K: Key + Copy + Owned, V: Owned>(
+  edit map: MultiKeyMap<K, V>,
+  old_key: K,
+  new_key: K,
+) {
+  spec is_unused = every id: Id { not (old map).needs(id, new_key) }
+
+  claim if is_unused {
+    every id: Id { map.is_active(id) == (old map).is_active(id) }
+  }
+
+  _ = map.rename(old_key, new_key)
+  proof {
+    if is_unused { same_clashes_settle_alike(old map, map) }
+  }
+}
+
+// Whether both maps have the same entries, with the same priorities, and the same pairs clash.
+spec fn has_same_clashes<K: Key + Copy + Owned, V: Owned>(
+  a: MultiKeyMap<K, V>,
+  b: MultiKeyMap<K, V>,
+) -> Bool {
+  every id: Id {
+    a.priority_of(id) == b.priority_of(id)
+      and every other: Id { clashes(a, other, id) == clashes(b, other, id) }
+  }
+}
+
+proof fn same_clashes_settle_alike<K: Key + Copy + Owned, V: Owned>(
+  a: MultiKeyMap<K, V>,
+  b: MultiKeyMap<K, V>,
+) {
+  require has_same_clashes(a, b)
+  claim every id: Id { a.is_active(id) == b.is_active(id) } by {
+    waits_in_both(a, b, id)
+    waits_in_both(b, a, id)
+  }
+}
+
+proof fn waits_in_both<K: Key + Copy + Owned, V: Owned>(
+  a: MultiKeyMap<K, V>,
+  b: MultiKeyMap<K, V>,
+  id: Id,
+) {
+  require has_same_clashes(a, b)
+  claim if not a.is_active(id) { not b.is_active(id) }
+  decreases (Int.max_value() - (a.priority_of(id) else 0), id.serial)
+
+  // Its blocker is stronger, and can't be waiting in b, or it would be in a too.
+  if a.blockers(id) is some(found) and found.first() is some(blocker) {
+    prove found.has(blocker)
+      and a.needs(blocker.holder, blocker.key)
+      and clashes(a, blocker.holder, id)
+    waits_in_both(b, a, blocker.holder)
+    if b.is_active(id) { no_key_has_two_active_holders(b, blocker.holder, id) }
+  }
+}

@@ -50,5 +50,6 @@ fn use_everything<K: Key + Copy + Owned, V: Owned>(key: K, new_value: fn() -> V)
   _ = map.blockers(id)
   _ = map.amend(id, [key], 1)
   _ = proved.a_batch_does_as_previewed(edit map, [:add([key], 0, new_value())])
+  proved.rename_to_an_unused_key(edit map, key, key)
   _ = map.remove(id)
 }
