@@ -66,9 +66,12 @@ fn main() {
     Console.print("{refusal.step} {refusal.values[0].owner}")  // 1 Di
   }
 
+  Console.print("{slots.rename(hall, projector).rekeyed}")  // [#2]
+
   var tiles = MultiKeyMap<(Int, Int), F64>.new()
   rug = tiles.add([(0, 0), (0, 1)], 1, 2.5).id
   _ = tiles.remove(tiles.add([(0, 1)], 2, 0.5).id)
+  _ = tiles.rename((0, 1), (1, 0))
   Console.print("{tiles.ids() == [rug]} {tiles.get((0, 0)) else 0.0}")  // true 2.5
 }
 PROGRAM
@@ -104,6 +107,7 @@ fn main() {
   Console.print("{bookings.preview([:add([:projector], 3, "exam")]).displaced}")  // [#0]
   exam = bookings.apply([:add([:projector], 3, "exam")]).ids[0]
   Console.print("{bookings.amend(exam, priority: 0)?.activated else []}")  // [#0]
+  Console.print("{bookings.rename(:projector, :projector).rekeyed}")       // []
 }
 PROGRAM
 release_and_check
@@ -126,6 +130,7 @@ fn main() {
   Console.print("{map.amend(talk, ["hall"], 2)?.rekeyed else []}")                 // [#0]
   Console.print("{map.preview([:amend(talk, ["lab"], none)]).rekeyed}")            // [#0]
   Console.print("{map.apply([:add(["lab"], 0, "exam")]).ids}")                     // [#1]
+  Console.print("{map.rename("hall", "lab").displaced}")                           // [#1]
   Console.print(map.remove(talk)?.value else "gone")                               // talk
 }
 PROGRAM
