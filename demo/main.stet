@@ -18,6 +18,10 @@ fn main() {
 
   rebind(edit shortcuts, search, ["ctrl+f", "f3"])
   upgrade(edit shortcuts, search, "Search 2", ["ctrl+f", "ctrl+g"])
+
+  remap(edit shortcuts, "ctrl+g", "ctrl+l")
+  press(shortcuts, "ctrl+l")
+  press(shortcuts, "ctrl+g")
 }
 
 fn install(edit shortcuts: Shortcuts, name: Str, keys: [Text], priority: Int) -> Id {
@@ -51,6 +55,13 @@ fn upgrade(edit shortcuts: Shortcuts, id: Id, name: Str, keys: [Text]) {
 
   applied = shortcuts.apply(steps)
   print_changes(shortcuts, applied.changes)
+}
+
+// Moves a shortcut in every plug-in that wants it, including those that are off.
+fn remap(edit shortcuts: Shortcuts, old_key: Str, new_key: Str) {
+  Console.print("Remap {old_key} to {new_key}")
+  changes = shortcuts.rename(old_key, new_key)
+  print_changes(shortcuts, changes)
 }
 
 fn press(shortcuts: Shortcuts, key: Str) {

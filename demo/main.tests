@@ -1,6 +1,6 @@
 import system { FakeLog, FakeStdout }
 
-test "the demo shows a displacement, a return, what blocks each, an amendment and a batch" {
+test "the demo shows a displacement, a return, what blocks each, an amendment, a batch and a rename" {
   var stdout = FakeStdout.new()
   with Console = edit stdout, Log = FakeLog.new() { expect main() == 0 }
   expect stdout.out.utf8_lossy().lines() == [
@@ -25,5 +25,9 @@ test "the demo shows a displacement, a return, what blocks each, an amendment an
     "  This will turn off Go to line",
     "  Go to line is off, since Search 2 has ctrl+g",
     "  Search 2 is on",
+    "Remap ctrl+g to ctrl+l",
+    "  Search 2 has new shortcuts",
+    "ctrl+l runs Search 2",
+    "ctrl+g runs nothing",
   ]
 }
