@@ -46,6 +46,7 @@ A `MultiKeyMap<K, V>` has keys of any type that a Map's could be, as long as the
 | `add(keys, priority, value)` | Adds an entry, and returns its `id` and the `changes`. |
 | `remove(id)` | Removes an entry, and returns its `value`, whether it `was_active` and the `changes`. Returns none if it isn't in the map. |
 | `amend(id, keys: …, priority: …)` | Gives an entry new keys, a new priority or both, and returns the changes. It keeps its id, its value, its age and whatever isn't given. Returns none if it isn't in the map. |
+| `rename(old_key, new_key)` | Has every entry that needs the old key, active or waiting, need the new one in its place, and returns the changes. See below. |
 | `apply(steps)`, `preview(steps)` | Makes several changes as one, or says what that would do. See below. |
 | `get(key)`, `holder(key)` | The value, or the id, of the active entry that holds the key. |
 | `blockers(id)` | Each `key` of the entry's that a stronger entry holds, with that `holder`. It's empty for an active entry. |
@@ -57,6 +58,11 @@ A `MultiKeyMap<K, V>` has keys of any type that a Map's could be, as long as the
 - A value can be edited in place, through `get` or `value_of`.
 - Ids sort oldest first.
 - Use an id only with the map that returned it. Nothing checks this, and another map's id can find or remove the wrong entry. A copy of a map counts as another, for the ids that are returned after it's made.
+
+## Renaming a key
+`rename(old_key, new_key)` puts the new key where the old one was in each entry's list of keys. Entries keep their ids, values, priorities, ages and other keys. The old key's holder is `rekeyed` if it stays active, and an entry that waits both before and after isn't listed. The old name isn't remembered. Renaming a key that no entry needs, or a key to itself, changes nothing. A rename can't be a step of a batch.
+
+If some entry needs the new key already, **the two keys become one.** If each had a holder, the weaker is displaced, and that can set off a chain. An entry that needed both has the key once, at the earlier of its two places. To swap two names, go by way of a third that nobody needs.
 
 ## Batches and previews
 A batch is a list of steps. A `Step<K, V>` is `:add(keys, priority, value)`, `:remove(id)` or `:amend(id, keys, priority)`, where `none` keeps the keys or the priority. A remove or an amendment has to name an entry that was in the map before the batch, and that no earlier step removes. A step's number is its index in the list, so the first is 0.
@@ -75,6 +81,7 @@ A waiting entry stands in line for one key that a stronger entry holds, and isn'
 
 - An amendment is one chain. The entry is decided again at its new rank, before any weaker one can take its keys, so it doesn't set off the chains that a remove and an add would.
 - A batch follows each step's chain in turn, even one that a later step undoes. It takes about twice as long as its steps would singly, and a preview about three times.
+- A rename reads every entry's keys, since the map keeps no index of who needs each. With a million entries of two keys, that took about 4 ms for Ints and 10 ms for texts. It then takes out and puts back each waiting entry that needs the old key, and follows at most one chain.
 - Entries that have been turned away by the same keys form a *crowd*, and only its strongest is tried. So if thousands of entries want a few keys that are held by turns, they soon form a few crowds, and the cost of a turn no longer depends on how many there are. Now and then an entry leaves its crowd and starts over, so a key that no longer matters doesn't keep crowds apart.
 - The search for a blocked key resumes where it last ended. So an entry whose many keys come free one by one doesn't search them all each time. It does go through the keys that its crowd shares, which matters only if hundreds of entries share hundreds of keys.
 
@@ -83,13 +90,15 @@ The worst case is many entries that keep being turned away, each by a different 
 With a million entries, adding or removing one took up to about 3 µs on average in test/scale.stet, and a chain through all of them took under a second.
 
 ## What's proved
-After any adds, removes, amendments, batches and previews (proved.stet, and the claims in multikey.stet and batch.stet):
+After any adds, removes, amendments, renames, batches and previews (proved.stet, and the claims in multikey.stet, rename.stet and batch.stet):
 - No two active entries share a key. An active entry holds all of its keys, and a waiting one holds none.
 - The active entries are exactly those that you get by taking all entries by current priority, then original age, and skipping each that clashes with one already taken.
 - Every waiting entry is blocked by an active one that outranks it. `blockers` names all of those and no others, in the order of the entry's keys.
 - `changes` lists exactly the entries that were activated, displaced or rekeyed between the start of the call and its end, once each and strongest first.
-- A new entry has the keys, priority and value that it was given, and no change loses an entry that it doesn't name, or alters its keys, priority or value.
+- A new entry has the keys, priority and value that it was given, and no add, remove, amendment or batch loses an entry that it doesn't name, or alters its keys, priority or value.
 - An amended entry has the keys and priority that it was given, and keeps the rest.
+- After a key is renamed to another, no entry needs the old one. Each that did has the new one in its place, and no other key changes.
+- A rename adds no entry and loses none, and changes no id, value, priority or age, or the next id. If no entry needed the new key, it displaces and activates nobody.
 - After a batch, each entry has the keys and priority that the last step to give any gave it, and its own value. The batch returns the right ids and removed entries, in order.
 - A batch or a preview is refused just when a step is at fault, and names the first.
 - Applying a batch after its preview reports exactly what the preview said, or is refused at the same step.
@@ -98,7 +107,7 @@ After any adds, removes, amendments, batches and previews (proved.stet, and the 
 - `ids()` lists every entry, strongest first, and `size()` is their number. No id is given out twice, even after its entry is removed.
 - Replacing a value through `get` or `value_of` leaves alone the other values, every entry's keys, and which entries are active.
 - An add, a remove or an amendment tries another entry only if that was waiting for a key whose holder it removed, amended or displaced, and tries none twice (`retry` in arbiter.stet).
-- Every add, remove, amendment, batch and preview ends. No lookup or sum in the package's own code can fail, unless a counter passes 2^56 (proofs/types.stet).
+- Every add, remove, amendment, rename, batch and preview ends. No lookup or sum in the package's own code can fail, unless a counter passes 2^56 (proofs/types.stet).
 
 The package is generic, and the proofs are checked for five pairs of key and value (proofs/types.stet): Ints, bytes with no value, texts, a tuple with a list, and a record that holds a variant with a value that can't be copied. They assume the claims of Stet's own collections.
 
