@@ -298,6 +298,8 @@ proof fn still_waits<K: Key + Copy + Owned>(a: Arbiter<K>, b: Arbiter<K>, id: Id
       and a.waiting.key_of(rank) is some(key)
       and a.holder(key) is some(holder) {
     still_waits(b, a, id, holder)
+
+    // Its blocker is unaffected too, so it holds the same key in b.
     prove b.wants(rank, key) and b.holder(key) == holder
   }
 }

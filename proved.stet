@@ -198,7 +198,10 @@ proof fn same_clashes_settle_alike<K: Key + Copy + Owned, V: Owned>(
 ) {
   require has_same_clashes(a, b)
   claim every id: Id { a.is_active(id) == b.is_active(id) } by {
+    // An entry that waits in a waits in b.
     waits_in_both(a, b, id)
+
+    // The same goes the other way.
     waits_in_both(b, a, id)
   }
 }
