@@ -62,7 +62,7 @@ A `MultiKeyMap<K, V>` has keys of any type that a Map's could be, as long as the
 ## Renaming a key
 `rename(old_key, new_key)` puts the new key where the old one was in each entry's list of keys. Entries keep their ids, values, priorities, ages and other keys. The old key's holder is `rekeyed` if it stays active, and an entry that waits both before and after isn't listed. The old name isn't remembered. Renaming a key that no entry needs, or a key to itself, changes nothing. A rename can't be a step of a batch.
 
-If some entry needs the new key already, **the two keys become one.** If each had a holder, the weaker is displaced, and that can set off a chain. An entry that needed both has the key once, at the earlier of its two places. To swap two names, go by way of a third that nobody needs.
+If some entry needs the new key already, **the two keys become one.** If they had different holders, the weaker is displaced, and that can set off a chain. An entry that needed both has the key once, at the earlier of its two places. To swap two names, go by way of a third that nobody needs.
 
 ## Batches and previews
 A batch is a list of steps. A `Step<K, V>` is `:add(keys, priority, value)`, `:remove(id)` or `:amend(id, keys, priority)`, where `none` keeps the keys or the priority. A remove or an amendment has to name an entry that was in the map before the batch, and that no earlier step removes. A step's number is its index in the list, so the first is 0.
