@@ -97,25 +97,29 @@ After any adds, removes, amendments, renames, batches and previews (proved.stet,
 - `changes` lists exactly the entries that were activated, displaced or rekeyed between the start of the call and its end, once each and strongest first.
 - A new entry has the keys, priority and value that it was given, and no add, remove, amendment or batch loses an entry that it doesn't name, or alters its keys, priority or value.
 - An amended entry has the keys and priority that it was given, and keeps the rest.
-- After a key is renamed to another, no entry needs the old one. Each that did has the new one in its place, and no other key changes.
+- After a key is renamed to another, no entry needs the old one. Each entry that needed it has the new one in its place, or at the earlier of the two places if it needed both. No other key changes.
 - A rename adds no entry and loses none, and changes no id, value, priority or age, or the next id. If no entry needed the new key, it displaces and activates nobody.
 - After a batch, each entry has the keys and priority that the last step to give any gave it, and its own value. The batch returns the right ids and removed entries, in order.
 - A batch or a preview is refused just when a step is at fault, and names the first.
-- Applying a batch after its preview reports exactly what the preview said, or is refused at the same step.
+- If nothing changes in between, applying a batch reports exactly what its preview said, or is refused at the same step.
 - A refused batch changes nothing. A preview leaves every entry's keys, priority and value, which entries are active, each key's holder and the next id as they were.
 - A key that's named twice counts once, and keeps the place where it was first named.
 - `ids()` lists every entry, strongest first, and `size()` is their number. No id is given out twice, even after its entry is removed.
 - Replacing a value through `get` or `value_of` leaves alone the other values, every entry's keys, and which entries are active.
-- An add, a remove or an amendment tries another entry only if that was waiting for a key whose holder it removed, amended or displaced, and tries none twice (`retry` in arbiter.stet).
+- An add, a remove or an amendment tries to bring back a waiting entry only if it has removed, amended or displaced the holder of the key that the entry was in line for. It tries no entry twice (`retry` in arbiter.stet).
 - Every add, remove, amendment, rename, batch and preview ends. No lookup or sum in the package's own code can fail, unless a counter passes 2^56 (proofs/types.stet).
 
-The package is generic, and the proofs are checked for five pairs of key and value (proofs/types.stet): Ints, bytes with no value, texts, a tuple with a list, and a record that holds a variant with a value that can't be copied. They assume the claims of Stet's own collections.
+The package is generic, and the proofs are checked for five pairs of key and value (proofs/types.stet): `<Int, Int>`, `<u8, ()>`, `<Text, Text>`, `<(Text, Int), List<u8>>`, and a record as the key with a value that can't be copied. They assume the claims of Stet's own collections.
 
-If your program has any claim of its own, its release proves some of the package's claims again, for your types. That takes about half a minute, and `proofs/found/` in your project then saves the search. It fails if your key is or holds a variant with just one case, such as `type Resource = room(Text)`, so use a record or add a second case. The package can't be used under `must not panic`.
+If your program has any claim of its own, its release proves some of the package's claims again, for your types. That takes about half a minute, and `proofs/found/` in your project then saves the search. **For some key types those proofs fail, and the program can't be released,** so try a release early. These are known to fail:
+- A key that is or holds a variant with just one case, such as `type Resource = room(Text)`. Use a record, or add a second case.
+- In a program that calls `rename`, some records whose fields are all ranged Ints, such as `data RoomId { number: Size }` or this package's `Id`. Plain `Int` fields work. The key `()` fails too. REVIEWS.md has the details.
+
+The package can't be used under `must not panic`.
 
 These are only tested:
 - That a refused batch gives back the values of its adds.
 - How long a change or a preview takes, including how many of the entries that want a freed key are tried. For each of several shapes, some of them drawn at random, test/scale.stet compares the time for one large map with that for many small ones.
-- That a program which adds the package can be released, and that the example above prints what it shows (test/users_release.sh).
+- That a program which adds the package can be released, for a few key types, and that the example above prints what it shows (test/users_release.sh).
 
 The tests also compare the map, after every change and preview, with a model that works everything out from scratch. They do that for Ints, texts, tuples and a user's own types.
