@@ -9,7 +9,7 @@
 
 import multikey { Applied, Changes, Id, MultiKeyMap, Preview, Step }
 import random
-import unix { Process }
+import ./support/timing { cpu_micros }
 
 const small_maps = 200
 const max_slowdown = 25
@@ -25,9 +25,6 @@ fn Trial.check(self, is_right: Bool) {
   if not is_right { panic("{@name}: wrong answer") }
   if Clock.monotonic() - @start > time_limit { panic("{@name}: took over {time_limit}") }
 }
-
-// This leaves out the time that other programs take from this one.
-fn cpu_micros() -> Int { Process.read_clock(:thread) / 1000 }
 
 fn run(name: Str, size: Int, shape: fn(Trial, Int)) {
   trial = Trial { name, start: Clock.monotonic() }

@@ -208,3 +208,23 @@ test "a waiting entry learns of every stronger holder, and of no weaker one" {
   _ = map.remove(exam)
   expect map.blockers(show) == [] and map.blockers(exam) is none
 }
+
+test "entries that wait for the same keys keep their own order of keys and blockers" {
+  var map = MultiKeyMap<Text, Text>.new()
+  a = map.add(["east"], 2, "A").id
+  b = map.add(["west"], 2, "B").id
+  c = map.add(["east", "west", "hall"], 1, "C").id
+  d = map.add(["hall", "west", "east"], 1, "D").id
+  e = map.add(["hall"], 2, "E")
+  expect e.changes == Changes { activated: [e.id] }
+  expect map.remove(a)?.changes == Changes {}
+
+  west = Blocker<Text> { key: "west", holder: b }
+  hall = Blocker<Text> { key: "hall", holder: e.id }
+  expect map.blockers(c) == [west, hall] and map.blockers(d) == [hall, west]
+  expect map.remove(b)?.changes == Changes {}
+  expect map.remove(e.id)?.changes == Changes { activated: [c] }
+
+  keys: List<Text> = ["hall", "west", "east"]
+  expect map.keys_of(d) == keys and map.blockers(d) == keys.map(key => Blocker { key, holder: c })
+}
