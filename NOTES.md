@@ -12,7 +12,7 @@ A *change* is an add, a remove, an amendment, a batch or a rename.
 4. Every waiting entry is blocked by an active one that outranks it, and can find out which, and on what key.
 5. A change's report is exactly the difference between the map before it and after it: the entries that it displaced, activated or rekeyed, once each, and strongest first by the priorities after it.
 6. An entry stays in the map, with its id, its age and its value, until it's removed. Only an amendment that names it changes its priority, and only that or a rename of one of its keys changes its keys.
-7. A change or a preview follows only its own chains, however many other entries there are. An amendment that displaces and activates nobody is quick, even at the head of a long chain. A rename also reads each entry's keys once (see above).
+7. A change or a preview follows only its own chains, however many other entries there are. An amendment that displaces and activates nobody is quick, even at the head of a long chain. Entries that wait for the same keys cost about the same, in whatever order they named them. A rename also reads each entry's keys once (see above).
 8. A key that an entry names twice counts once. `keys_of` and `blockers` give keys in the order in which they were first named, in the add or in the latest amendment that gave keys. A renamed key keeps its place.
 9. A program that adds the package can be released, whatever its keys and values are.
 10. A batch leaves the map as its steps would singly, in order, or else is refused as a whole.

@@ -82,7 +82,7 @@ A waiting entry stands in line for one key that a stronger entry holds, and isn'
 - An amendment is one chain. The entry is decided again at its new rank, before any weaker one can take its keys, so it doesn't set off the chains that a remove and an add would.
 - A batch follows each step's chain in turn, even one that a later step undoes. It takes about twice as long as its steps would singly, and a preview about three times.
 - A rename reads every entry's keys, since the map keeps no index of who needs each. With a million entries of two keys, that took about 4 ms for Ints and 10 ms for texts. It then takes out and puts back each waiting entry that needs the old key, and follows at most one chain.
-- Entries that have been turned away by the same keys form a *crowd*, and only its strongest is tried. So if thousands of entries want a few keys that are held by turns, they soon form a few crowds, and the cost of a turn no longer depends on how many there are. Now and then an entry leaves its crowd and starts over, so a key that no longer matters doesn't keep crowds apart.
+- Entries that have been turned away by the same keys form a *crowd*, and only its strongest is tried. So if thousands of entries want a few keys that are held by turns, they soon form a few crowds, and the cost of a turn no longer depends on how many there are. The order in which they named their keys makes little difference: an entry's keys are sorted into one common order when it first joins a crowd, which takes a second copy of them. Now and then an entry leaves its crowd and starts over, so a key that no longer matters doesn't keep crowds apart.
 - The search for a blocked key resumes where it last ended. So an entry whose many keys come free one by one doesn't search them all each time. It does go through the keys that its crowd shares, which matters only if hundreds of entries share hundreds of keys.
 
 The worst case is many entries that keep being turned away, each by a different set of keys, since each turn tries every crowd. NOTES.md has an example.

@@ -12,6 +12,7 @@
 part arbiter_invariants
 
 import ./id { Id }
+import ./key_order { KeyOrder }
 import ./needs { Needs }
 import ./rank { Rank, is_ranked, make_rank, top_rank }
 import ./rank_queue { RankQueue }
@@ -21,6 +22,7 @@ pub type Arbiter<K: Key + Copy + Owned> {
   wanted: Map<Id, Needs<K>>,
   holders: Map<K, Rank>,
   waiting: WaitingRoom<K>,
+  order: KeyOrder<K>,
 }
 
 // The net effect of a change. Each list is strongest first, by the priorities after the change. No
@@ -55,7 +57,7 @@ type Chain<K: Key + Copy + Owned> {
 pub fn Arbiter.new() -> Arbiter<K> {
   claim result.is_settled() and every id: Id { not result.has(id) }
 
-  Arbiter { wanted: Map(), holders: Map(), waiting: WaitingRoom.new() }
+  Arbiter { wanted: Map(), holders: Map(), waiting: WaitingRoom.new(), order: KeyOrder.new() }
 }
 
 pub fn Arbiter.holder(self, key: K) -> Rank? { try @holders.get(key) }
@@ -154,7 +156,8 @@ fn Arbiter.withdraw(edit self, id: Id, edit chain: Chain<K>) -> (Needs<K>?, Bool
   claim not @has(id) and every other: Id { other == id or @has_kept(old self, other) }
   claim identical(chain, Chain { ..old chain, loose_keys: chain.loose_keys })
 
-  needs = @wanted.swap_remove(id) else return (none, false)
+  var needs = @wanted.swap_remove(id) else return (none, false)
+  needs.drop_order(edit @order)
   was_active = @waiting.leave(make_rank(needs.priority, id)) is none
   if was_active { release(edit @holders, needs.keys, edit chain.loose_keys) }
   (needs, was_active)
@@ -172,8 +175,32 @@ fn Arbiter.enter(edit self, id: Id, take needs: Needs<K>, was_active: Bool, edit
   chain.latest = rank
   @wanted[id] = needs
   key = @blocked_key(rank, []) else return @activate(rank, edit chain, was_active)
-  @waiting.join(rank, key)
+  @waiting.join(rank, @choose_line(rank, key))
   if was_active { chain.displaced.push(rank) }
+}
+
+// Returns the key that an entering entry should wait for, given one that's held against it. Entries
+// that need the same keys have to start in the same line, whichever they named first, or they'd be
+// called at different times and form different crowds. So each takes the first in `holders`.
+fn Arbiter.choose_line(self, rank: Rank, blocked: K) -> K {
+  proved require @wants(rank, blocked) and @stronger_holder(blocked, rank) is not none
+  claim @wants(rank, result) and @stronger_holder(result, rank) is not none
+
+  // An entry that waits alone needn't read the rest of its keys.
+  if @waiting.first(blocked) is none { return blocked }
+
+  var chosen = blocked, first_at = @holders.position(blocked) else never
+  for key in @wanted[rank.id].keys {
+    invariant @wants(rank, chosen) and @stronger_holder(chosen, rank) is not none
+
+    if @holders.position(key) is some(at)
+        and at < first_at
+        and is_held_against(@holders, key, rank) {
+      (chosen, first_at) = (key, at)
+    }
+  }
+
+  chosen
 }
 
 // Decides each entry that the chain reaches, strongest first, or just those that outrank `until`.
@@ -242,7 +269,7 @@ fn Arbiter.retry(edit self, rank: Rank, edit chain: Chain<K>) {
 
   chain.called.remove(rank)
   chain.latest = rank
-  var shared = @waiting.shared_keys(rank) else []
+  shared = @waiting.shared_keys(rank) else []
   awaited = @waiting.leave(rank) else never
 
   // If this entry doesn't take the key that it was waiting for, the next in line has a turn.
@@ -252,9 +279,34 @@ fn Arbiter.retry(edit self, rank: Rank, edit chain: Chain<K>) {
   // A crowd takes time to set up, which is wasted if there's nobody left to follow this entry.
   if @waiting.first(awaited) is none { return @waiting.join(rank, key) }
 
+  (next_shared, next_key) = @choose_crowd(rank, shared, awaited, key)
+  @wait_in_crowd(rank, next_shared, next_key, edit chain)
+}
+
+// Returns the shared keys of the crowd that an entry should wait in, and one that's held against
+// it. It has been called from the line for `awaited`, and turned away by `blocked`.
+fn Arbiter.choose_crowd(
+  edit self,
+  rank: Rank,
+  take shared: List<K>,
+  awaited: K,
+  blocked: K,
+) -> (List<K>, K) {
+  proved require @wants(rank, awaited) and every key in shared { @wants(rank, key) }
+  proved require @wants(rank, blocked) and @stronger_holder(blocked, rank) is not none
+  claim identical(self, Arbiter { ..old self, wanted: @wanted, order: @order })
+  claim @has_same_entries(old self)
+  claim every key in result.0 { @wants(rank, key) }
+  claim result.0.has(result.1) and @stronger_holder(result.1, rank) is not none
+
+  // Entries mustn't scatter just because they named their keys in different orders. They're sorted
+  // only now, since that would slow the many adds whose entries never wait in a crowd.
+  var key = blocked
+  if @wanted[rank.id].adopt_order(edit @order) { key = @blocked_key(rank, shared) else never }
+
   if @should_start_over(rank, shared, key) { shared = [awaited] }
-  @waiting.order.insert(edit shared, key)
-  @wait_in_crowd(rank, shared, key, edit chain)
+  @order.insert(edit shared, key)
+  (shared, key)
 }
 
 // Whether an entry that `key` has turned away should forget the keys of the crowd that it has just
@@ -264,7 +316,8 @@ fn Arbiter.should_start_over(edit self, rank: Rank, shared: List<K>, key: K) -> 
   proved require @has_rank(rank)
   claim identical(self, Arbiter { ..old self, wanted: @wanted }) and @has_same_entries(old self)
 
-  @waiting.leader_of(shared) is none or (shared.has(key) and @wanted[rank.id].count_move())
+  @waiting.leader_of(shared) is none
+    or (shared.has(key) and @wanted[rank.id].count_move(shared.size))
 }
 
 fn Arbiter.wait_in_crowd(edit self, rank: Rank, shared: List<K>, key: K, edit chain: Chain<K>) {

@@ -1,11 +1,14 @@
-// An order for the keys that crowds share, so that a set of keys is always listed in the same way.
+// One order for the keys of entries that wait in crowds, whatever order each named them in. Entries
+// that need the same keys search them in this order, so they're turned away by the same one, and
+// stay together. A crowd's shared keys are listed in it too, so a set of keys names just one crowd.
 //
-// A user's keys needn't have an order of their own. So each gets a number when a crowd first shares
-// it, and keeps that for as long as any crowd does. No answer depends on the order, only the speed.
+// A user's keys needn't have an order of their own. So each gets a number when an entry that needs
+// it is added here, and keeps that until the last such entry is removed. No answer depends on the
+// order, only the speed.
 
 pub type KeyOrder<K: Key + Copy + Owned> { places: Map<K, Place>, next_number: Int }
 
-data Place { number: Int, crowd_count: Int = 0 }
+data Place { number: Int, entry_count: Int = 0 }
 
 pub fn KeyOrder.new() -> KeyOrder<K> { KeyOrder { places: Map(), next_number: 0 } }
 
@@ -18,26 +21,36 @@ pub fn KeyOrder.insert(self, edit keys: List<K>, key: K) {
   keys.insert(keys.partition_point(other => @number_of(other) <= number), key)
 }
 
-// Counts the keys that some crowd shares.
+pub fn KeyOrder.sorted(self, keys: [K]) -> List<K> {
+  claim is_reordering(result, keys)
+
+  keys.sorted_by(key => @number_of(key))
+}
+
+pub spec fn is_reordering<K: Key>(a: [K], b: [K]) -> Bool {
+  a.size == b.size and (every key in a { b.has(key) }) and every key in b { a.has(key) }
+}
+
+// Counts the keys that have a number.
 pub fn KeyOrder.size(self) -> Size { @places.size }
 
-// A key that no crowd shares yet goes last.
+// A key that has no number yet goes last.
 fn KeyOrder.number_of(self, key: K) -> Int { @places.get(key)?.number else @next_number }
 
-// Notes that a crowd has formed. Its keys have to be in order.
-pub fn KeyOrder.add_crowd(edit self, shared: [K]) {
-  for key in shared {
+// Numbers those of an entry's keys that are new here.
+pub fn KeyOrder.add_entry(edit self, keys: [K]) {
+  for key in keys {
     edit place = @places.get_or_insert(key, Place { number: @next_number })
-    if place.crowd_count == 0 { @next_number += 1 }
-    place.crowd_count += 1
+    if place.entry_count == 0 { @next_number += 1 }
+    place.entry_count += 1
   }
 }
 
-// Notes that a crowd has gone, and forgets the keys that no other shares.
-pub fn KeyOrder.remove_crowd(edit self, shared: [K]) {
-  for key in shared {
+// Forgets those of an entry's keys that no other entry here has.
+pub fn KeyOrder.remove_entry(edit self, keys: [K]) {
+  for key in keys {
     edit place = @places.get(key) else continue
-    place.crowd_count -= 1
-    if place.crowd_count == 0 { @places.swap_remove(key) }
+    place.entry_count -= 1
+    if place.entry_count == 0 { @places.swap_remove(key) }
   }
 }

@@ -4,18 +4,18 @@ fn listed(order: KeyOrder<u8>, keys: [u8]) -> List<u8> {
   list
 }
 
-test "a crowd's keys are listed in one way, whatever others come and go" (
+test "the same keys are listed in one way, whatever other entries come and go" (
   keys: List<u8>,
   earlier: List<u8>,
   later: List<u8>,
 ) {
   var order = KeyOrder<u8>.new()
-  first = listed(order, earlier)
-  order.add_crowd(first)
+  order.add_entry(earlier)
+  order.add_entry(keys)
   shared = listed(order, keys)
-  order.add_crowd(shared)
-  order.remove_crowd(first)
-  order.add_crowd(listed(order, later + earlier))
+  order.remove_entry(earlier)
+  order.add_entry(later + earlier)
 
   expect listed(order, keys.reversed()) == shared and listed(order, keys.sorted()) == shared
+  expect order.sorted(shared.reversed()) == shared
 }

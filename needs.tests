@@ -13,11 +13,29 @@ test "there's nothing to find in no keys" {
   expect needs.find_next(_ => true) is none
 }
 
-test "an entry leaves its crowd less and less often" {
+fn moves_that_leave(shared_count: Size) -> List<Int> {
   var needs = Needs<Int>.new([0, 1], 0), left_at = List<Int>()
   for move in 1..=200 {
-    if needs.count_move() { left_at.push(move) }
+    if needs.count_move(shared_count) { left_at.push(move) }
   }
 
-  expect left_at == [16, 32, 64, 128]
+  left_at
+}
+
+test "an entry leaves its crowd less and less often, and later if that shares many keys" {
+  expect moves_that_leave(2) == [16, 32, 64, 128]
+  expect moves_that_leave(20) == [64, 128]
+}
+
+test "entries that have adopted one order search alike, and keep the keys as they named them" {
+  var order = KeyOrder<Int>.new()
+  var first = Needs<Int>.new([2, 0, 1], 0), second = Needs<Int>.new([1, 0, 2], 0)
+  expect second.find_next(key => key == 0) == 0
+  expect first.adopt_order(edit order) and second.adopt_order(edit order)
+  expect not second.adopt_order(edit order)
+  for skipped in [1, 2, 0, 1] {
+    expect first.find_next(key => key != skipped) == second.find_next(key => key != skipped)
+  }
+
+  expect first.keys == [2, 0, 1] and second.keys == [1, 0, 2]
 }

@@ -5,14 +5,12 @@
 // the whole crowd, so the crowd changes lines by moving just its leader.
 
 import ./rank { Rank }
-import ./key_order { KeyOrder }
 import ./waiting_lines { WaitingLines }
 
 pub type WaitingRoom<K: Key + Copy + Owned> {
   lines: WaitingLines<K>,
-  // A crowd is named by its shared keys, listed in `order`.
+  // A crowd is named by its shared keys, which have to be listed in one way.
   crowds: WaitingLines<List<K>>,
-  pub readonly order: KeyOrder<K>,
 }
   claim every rank: Rank {
     if @crowds.key_of(rank) is some(shared) {
@@ -33,7 +31,7 @@ pub fn WaitingRoom.new() -> WaitingRoom<K> {
     result.key_of(rank) is none and result.shared_keys(rank) is none
   }
 
-  WaitingRoom { lines: WaitingLines.new(), crowds: WaitingLines.new(), order: KeyOrder.new() }
+  WaitingRoom { lines: WaitingLines.new(), crowds: WaitingLines.new() }
 }
 
 pub fn WaitingRoom.has(self, rank: Rank) -> Bool {
@@ -94,7 +92,6 @@ internal fn WaitingRoom.join_crowd(edit self, rank: Rank, shared: List<K>, key: 
   }
 
   leader = @crowds.first(shared)
-  if leader is none { @order.add_crowd(shared) }
   @crowds.join(rank, shared)
   if leader is some(stronger) and stronger < rank { return none }
 
@@ -115,10 +112,6 @@ pub fn WaitingRoom.leave(edit self, rank: Rank) -> K? {
 
   shared = @crowds.leave(rank) else return @lines.leave(rank)
   key = @lines.leave(rank) else return @lines.key_of(@crowds.first(shared) else never)
-  match @crowds.first(shared) {
-    some(next) => @lines.join(next, key)
-    none => @order.remove_crowd(shared)
-  }
-
+  if @crowds.first(shared) is some(next) { @lines.join(next, key) }
   key
 }

@@ -39,18 +39,3 @@ test "an entry can leave from behind its leader" {
   expect waiting.leave(weak) == "room"
   expect waiting.leave(weak) is none and waiting.first("room") == strong
 }
-
-test "a shared key is forgotten when its last crowd has gone" {
-  ranks = [make_rank(1, make_id(0)), make_rank(3, make_id(1)), make_rank(2, make_id(2))]
-  var waiting = WaitingRoom<Text>.new()
-  for rank in ranks[..2] { _ = waiting.join_crowd(rank, both, "room") }
-  _ = waiting.join_crowd(ranks[2], ["room", "piano"], "room")
-
-  start = each(0..3)
-  for offset in 0..3 {
-    expect waiting.order.size() >= 2
-    _ = waiting.leave(ranks[(start + offset) % 3])
-  }
-
-  expect waiting.order.size() == 0
-}

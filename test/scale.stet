@@ -162,13 +162,20 @@ fn held_in_random_order(trial: Trial, size: Int) {
   }
 }
 
+// Holds keys `first..end`, and returns their holders with the first one's last. While those leave
+// in that order, these keys stay ahead of any that are taken later, so new entries wait for them
+// first.
+fn hold_first(edit map: Bookings, first: Int, end: Int) -> List<Id> {
+  List.filled_by(end - first, at => map.add([end - 1 - at], 1, ()).id)
+}
+
 // Each four entries want a room, which they wait for first, and two keys that are held by turns.
 fn groups_with_rooms(trial: Trial, size: Int) {
-  var map = Bookings.new(), turns = Turns.start(edit map, 2)
+  var map = Bookings.new(), holders = hold_first(edit map, 2, size / 4)
+  var turns = Turns.start(edit map, 2)
   for room in 2..size / 4 {
-    holder = map.add([room], 1, ()).id
     for _ in 0..4 { _ = map.add([room, 0, 1], 0, ()) }
-    trial.check(map.remove(holder)?.changes == Changes {})
+    trial.check(map.remove(holders.pop() else never)?.changes == Changes {})
   }
 
   for _ in 0..size { turns.take_next(trial, edit map) }
@@ -202,11 +209,13 @@ fn History.draw(seed: Int) -> History {
 }
 
 fn History.follow(self, trial: Trial, size: Int) {
-  var map = Bookings.new(), turns = Turns.start(edit map, @key_count), rng = random.new(@seed)
+  arrival_turns = size / @arrivals_per_turn
+  var map = Bookings.new(), rng = random.new(@seed)
+  var holders = hold_first(edit map, @key_count, @key_count + arrival_turns * @own_key_count)
+  var turns = Turns.start(edit map, @key_count)
   var keys = List.filled_by(@key_count, key => key), waiting = List<Id>()
-  for turn in 0..size / @arrivals_per_turn {
+  for turn in 0..arrival_turns {
     own_keys = List.filled_by(@own_key_count, at => @key_count + turn * @own_key_count + at)
-    holders = own_keys.map(key => map.add([key], 1, ()).id)
     for _ in 0..@arrivals_per_turn {
       rng.shuffle(edit keys)
       var wanted = copy own_keys
@@ -218,7 +227,10 @@ fn History.follow(self, trial: Trial, size: Int) {
       }
     }
 
-    for holder in holders { trial.check(map.remove(holder)?.changes == Changes {}) }
+    for _ in own_keys {
+      trial.check(map.remove(holders.pop() else never)?.changes == Changes {})
+    }
+
     turns.take_next(trial, edit map, 1 + rng.below(@max_step))
   }
 
