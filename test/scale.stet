@@ -72,6 +72,8 @@ fn main() {
   run("previews beside a chain and through it", size, previewed_chain)
   run("amendments and previews ahead of a crowd", size, ahead_of_a_crowd)
   run("batches that name every entry", size, large_batches)
+  run("a batch that clears a chain from its head", size, cleared_chain)
+  run("batches that replace the head of a chain", size, replaced_head)
   run("renames ahead of a crowd and a chain", size, renamed_ahead_of_a_chain)
   run("renames in an entry with many keys", size, renamed_in_wide_entry)
 }
@@ -345,6 +347,30 @@ fn large_batches(trial: Trial, size: Int) {
   trial.check(preview_of(edit map, moves) == Preview { rekeyed: ids })
   trial.check(apply(edit map, moves).changes == Changes { rekeyed: ids })
   trial.check(apply(edit map, ids.map(id => BookingStep.remove(id))).removed.size == size)
+}
+
+// Made singly, each of these removes would flip all that's left of the chain.
+fn cleared_chain(trial: Trial, size: Int) {
+  var map = Bookings.new()
+  _ = add_chain(edit map, size)
+  ids = map.ids()
+  removes = ids.map(id => BookingStep.remove(id))
+  trial.check(preview_of(edit map, removes) == Preview {})
+
+  applied = apply(edit map, removes[..size - 1])
+  trial.check(applied.changes == Changes { activated: [ids[size - 1]] })
+  for at, removal in applied.removed { trial.check(removal.was_active == (at % 2 == 0)) }
+}
+
+// Made singly, the remove would flip the whole chain, and the add would flip it back.
+fn replaced_head(trial: Trial, size: Int) {
+  var map = Bookings.new(), head = add_chain(edit map, size)
+  _ = map.amend(head, priority: 1)
+  for _ in 0..size / 20 {
+    applied = apply(edit map, [:remove(head), :add([0, 1], 1, ())])
+    trial.check(applied.changes == Changes { activated: applied.ids })
+    head = applied.ids[0]
+  }
 }
 
 // A crowd waits for key -1. Any of them that got it, even for a moment, would flip the whole chain.

@@ -118,3 +118,21 @@ test "a preview names a new entry by its place among all the steps" {
   expect map.keys_of(talk) == ["room", "projector"] and map.priority_of(talk) == 2
   expect "{map.add([], 0, "next").id}" == "#1"
 }
+
+test "the last step to give an entry keys or a priority decides what it has" {
+  var map = new_map()
+  a = map.add(["room"], 2, "A").id
+  b = map.add(["room", "desk"], 1, "B").id
+  steps: List<Step<Text, Text>> = [
+    :amend(a, ["lab"], none),
+    :amend(a, none, 0),
+    :amend(b, ["desk", "lab"], none),
+    :amend(a, ["lab", "room"], none),
+  ]
+  expect map.preview(steps) == Preview { displaced: [a], activated: [:existing(b)] }
+  expect map.keys_of(a) == ["room"] and map.priority_of(a) == 2 and map.holder("room") == a
+
+  expect map.apply(steps).changes == Changes { displaced: [a], activated: [b] }
+  expect map.keys_of(a) == ["lab", "room"] and map.priority_of(a) == 0
+  expect map.blockers(a) == [Blocker<Text> { key: "lab", holder: b }]
+}
