@@ -74,6 +74,12 @@ fn main() {
   run("batches that name every entry", size, large_batches)
   run("a batch that clears a chain from its head", size, cleared_chain)
   run("batches that replace the head of a chain", size, replaced_head)
+  for order in StepOrder.all {
+    run("batches whose steps undo each other, {order.name}", size / 8, (trial, count) => {
+      undone_steps(trial, count, order)
+    })
+  }
+
   run("renames ahead of a crowd and a chain", size, renamed_ahead_of_a_chain)
   run("renames in an entry with many keys", size, renamed_in_wide_entry)
 }
@@ -370,6 +376,46 @@ fn replaced_head(trial: Trial, size: Int) {
     applied = apply(edit map, [:remove(head), :add([0, 1], 1, ())])
     trial.check(applied.changes == Changes { activated: applied.ids })
     head = applied.ids[0]
+  }
+}
+
+type StepOrder = strongest_first | weakest_first | shuffled
+
+// Each batch disturbs some entries of a chain in ways that are drawn at random, and then puts them
+// back. It displaces nobody, so it has to cost only as much as it has steps, in any order.
+fn undone_steps(trial: Trial, size: Int, order: StepOrder) {
+  var map = Bookings.new(), rng = random.new(size)
+  var ids = List.filled_by(size, at => map.add([at, at + 1], -at, ()).id)
+  for count in List.filled(size / 10, 3) + [size] {
+    var places = Set.of(List.filled_by(count, _ => rng.below(size))).into_list()
+    if order is not :shuffled { places.sort() }
+    if order is :weakest_first { places.reverse() }
+
+    detours = places.map(at => draw_detour(edit rng, ids[at], at, size))
+    steps = detours.map(detour => detour.0) + detours.map(detour => detour.1)
+    preview = preview_of(edit map, steps)
+    applied = apply(edit map, steps)
+    for id in applied.ids { ids[-(map.priority_of(id) else never)] = id }
+
+    activated = applied.ids
+      .filter(id => map.is_active(id))
+      .sorted_by(id => { -(map.priority_of(id) else never) })
+
+    trial.check(applied.changes == Changes { activated })
+    trial.check(preview.displaced.is_empty() and preview.activated.size == activated.size)
+  }
+}
+
+// Two steps that leave an entry of the chain as it was, or replace it with one that's just like it.
+fn draw_detour(edit rng: random.Rng, id: Id, at: Int, size: Int) -> (BookingStep, BookingStep) {
+  twin = BookingStep.add([at, at + 1], -at, ())
+  back = BookingStep.amend(id, [at, at + 1], -at)
+  match rng.below(5) {
+    0 => (:remove(id), twin)
+    1 => (twin, :remove(id))
+    2 => (:amend(id, [], none), back)
+    3 => (:amend(id, none, -rng.below(size)), back)
+    else => (:amend(id, [rng.below(size)], 1), back)
   }
 }
 
