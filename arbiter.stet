@@ -9,7 +9,7 @@
 // never has to undo a decision. An amended entry gives up its keys, and is decided again when the
 // chain gets to its new rank, so nobody weaker can take them in between.
 
-part arbiter_invariants
+part arbiter_invariants, arbiter_plans
 
 import ./id { Id }
 import ./key_order { KeyOrder }
@@ -48,8 +48,8 @@ type Chain<K: Key + Copy + Owned> {
   called: RankQueue = RankQueue.new(),
   // How things stood when the chain began.
   before: ProofOnly<Arbiter<K>>,
-  // The entry that's being added, amended or removed.
-  subject: ProofOnly<Id>,
+  // The entries that are being added, amended or removed.
+  subjects: ProofOnly<List<Id>>,
   // The rank that the chain has got to. Entries that outrank it won't change again.
   latest: Rank = top_rank(),
 }
@@ -130,7 +130,7 @@ internal fn Arbiter.put(edit self, id: Id, take needs: Needs<K>?) -> Replaced<K>
   claim @has_needs(id, old needs) and (old self).has_needs(id, result.previous)
   claim every other: Id { other == id or @has_kept(old self, other) }
 
-  var chain = Chain<K> { before: proof_only(self), subject: proof_only(id) }
+  var chain = @start_chain(proof_only([id]))
   (previous, was_active) = @withdraw(id, edit chain)
   if take needs is some(next) {
     @follow(edit chain, until: make_rank(next.priority, id))
@@ -146,30 +146,40 @@ internal fn Arbiter.put(edit self, id: Id, take needs: Needs<K>?) -> Replaced<K>
   Replaced { previous, changes }
 }
 
+fn Arbiter.start_chain(self, subjects: ProofOnly<List<Id>>) -> Chain<K> {
+  proved require @is_settled()
+  claim @is_withdrawing(result) and identical(result.before, self) and result.subjects == subjects
+
+  Chain { before: proof_only(self), subjects }
+}
+
 // Takes an entry out, if it's here. Returns its needs, and whether it was active.
 fn Arbiter.withdraw(edit self, id: Id, edit chain: Chain<K>) -> (Needs<K>?, Bool) {
-  proved require @is_settled() and @is_mid_chain(chain) and @is_decided(chain, chain.latest)
-  proved require identical(chain.before, self) and chain.latest == top_rank()
-  proved require every rank: Rank { not chain.called.has(rank) }
-  claim @is_mid_chain(chain) and @is_decided(chain, chain.latest)
-  claim (old self).has_needs(id, result.0) and result.1 == (old self).is_active(id)
+  proved require @is_withdrawing(chain) and @has_kept(chain.before, id)
+  claim @is_withdrawing(chain)
+  claim (old self).has_needs(id, result.0) and result.1 == chain.before.is_active(id)
   claim not @has(id) and every other: Id { other == id or @has_kept(old self, other) }
   claim identical(chain, Chain { ..old chain, loose_keys: chain.loose_keys })
 
   var needs = @wanted.swap_remove(id) else return (none, false)
   needs.drop_order(edit @order)
   was_active = @waiting.leave(make_rank(needs.priority, id)) is none
-  if was_active { release(edit @holders, needs.keys, edit chain.loose_keys) }
+  if was_active {
+    release(edit @holders, needs.keys, @waiting, edit chain.loose_keys)
+  }
+
   (needs, was_active)
 }
 
 // Puts an entry in and decides it, once the chain has decided all that outrank it.
 fn Arbiter.enter(edit self, id: Id, take needs: Needs<K>, was_active: Bool, edit chain: Chain<K>) {
-  proved require id == chain.subject and not @has(id) and was_active == chain.before.is_active(id)
+  proved require chain.subjects.has(id)
+    and not @has(id)
+    and was_active == chain.before.is_active(id)
   proved require @has_followed(chain, make_rank(needs.priority, id))
   claim @is_mid_chain(chain) and @is_decided(chain, chain.latest)
   claim @has_needs(id, old needs) and every other: Id { other == id or @has_kept(old self, other) }
-  claim chain.has_same_start(old chain)
+  claim chain.latest == make_rank(old needs.priority, id) and chain.has_same_start(old chain)
 
   rank = make_rank(needs.priority, id)
   chain.latest = rank
@@ -389,7 +399,7 @@ fn Arbiter.take_key(edit self, rank: Rank, key: K, edit chain: Chain<K>) {
   claim chain.latest == rank and chain.has_same_start(old chain)
 
   if @holder(key) is some(weaker) and rank < weaker {
-    release(edit @holders, @wanted[weaker.id].keys, edit chain.loose_keys)
+    release(edit @holders, @wanted[weaker.id].keys, @waiting, edit chain.loose_keys)
     @waiting.join(weaker, key)
     chain.displaced.push(weaker)
   }
@@ -397,15 +407,26 @@ fn Arbiter.take_key(edit self, rank: Rank, key: K, edit chain: Chain<K>) {
   @holders[key] = rank
 }
 
-fn release<K: Key + Copy + Owned>(edit holders: Map<K, Rank>, keys: [K], edit loose_keys: List<K>) {
+// Frees some keys. Only those that have a line become loose, or a chain that takes out many entries
+// would hold a copy of all their keys.
+fn release<K: Key + Copy + Owned>(
+  edit holders: Map<K, Rank>,
+  keys: [K],
+  waiting: WaitingRoom<K>,
+  edit loose_keys: List<K>,
+) {
   claim every key: K {
     holders.get(key) == if keys.has(key) { none } else { (old holders).get(key) }
   }
 
   claim every key: K {
-    loose_keys.has(key) == (keys.has(key) or (old loose_keys).has(key))
+    if (old loose_keys).has(key) or (keys.has(key) and waiting.first(key) is not none) {
+      loose_keys.has(key)
+    }
   }
 
   for key in keys { holders.swap_remove(key) }
-  loose_keys.extend(keys)
+  for key in keys {
+    if waiting.first(key) is not none { loose_keys.push(key) }
+  }
 }

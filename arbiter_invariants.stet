@@ -110,6 +110,19 @@ spec fn Arbiter.is_mid_chain(self, chain: Chain<K>) -> Bool {
     and @has_called_all(chain.called, chain.loose_keys)
 }
 
+// Whether the chain has done nothing so far but take entries out.
+spec fn Arbiter.is_withdrawing(self, chain: Chain<K>) -> Bool {
+  @is_mid_chain(chain)
+    and @is_decided(chain, chain.latest)
+    and chain.latest == top_rank()
+    and chain.displaced.is_empty()
+    and chain.activated.is_empty()
+    and (every rank: Rank { not chain.called.has(rank) })
+    and every rank: Rank {
+      if @waiting.key_of(rank) is some(key) { chain.was_waiting(rank, key) }
+    }
+}
+
 // Whether the chain has decided every entry that outranks `until`, and hasn't gone past it. For
 // none, whether it has finished.
 spec fn Arbiter.has_followed(self, chain: Chain<K>, until: Rank?) -> Bool {
@@ -123,7 +136,7 @@ spec fn Arbiter.has_followed(self, chain: Chain<K>, until: Rank?) -> Bool {
 }
 
 spec fn Chain.has_same_start(self, earlier: Chain<K>) -> Bool {
-  identical(@before, earlier.before) and @subject == earlier.subject
+  identical(@before, earlier.before) and @subjects == earlier.subjects
 }
 
 spec fn Arbiter.is_decided(self, chain: Chain<K>, rank: Rank) -> Bool {
@@ -136,11 +149,11 @@ spec fn Arbiter.is_reported(self, chain: Chain<K>, rank: Rank) -> Bool {
     and chain.displaced.has(rank) == (@waiting.has(rank) and was_active)
 }
 
-// The latest entry is in no line, and hasn't been reported. Only the subject can have been active.
+// The latest entry is in no line, and hasn't been reported. Only a subject can have been active.
 spec fn Arbiter.is_undecided(self, chain: Chain<K>) -> Bool {
   @has_rank(chain.latest)
     and not @waiting.has(chain.latest)
-    and (chain.latest.id == chain.subject or not chain.before.is_active(chain.latest.id))
+    and (chain.subjects.has(chain.latest.id) or not chain.before.is_active(chain.latest.id))
     and not chain.activated.has(chain.latest)
     and not chain.displaced.has(chain.latest)
 }
@@ -170,7 +183,7 @@ spec fn Arbiter.is_reached(self, chain: Chain<K>, rank: Rank) -> Bool {
   chain.before.waiting.key_of(rank) is some(key)
     and chain.was_waiting(rank, key)
     and chain.before.holder(key) is some(holder)
-    and (@holder(key) != holder or holder.id == chain.subject)
+    and (@holder(key) != holder or chain.subjects.has(holder.id))
 }
 
 // Each entry that's been called is still ahead, and was waiting for a key that the chain has freed.

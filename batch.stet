@@ -1,6 +1,7 @@
 // Several changes that are made as one.
 //
-// The steps are checked first, so that a refused batch does nothing. Then they're made singly.
+// The steps are checked first, so that a refused batch does nothing. Then they're added up into
+// a plan of what each entry ends with, and only that is carried out.
 
 part of multikey
 
@@ -48,8 +49,8 @@ pub fn MultiKeyMap.apply(edit self, take steps: List<Step<K, V>>) -> Applied<V> 
 
   if @first_fault(steps) is some(step) { fail Refused { step, values: added_values(steps) } }
 
-  tally = run_steps(edit @arbiter, @next_serial, steps)
-  var applied = Applied<V> { ids: [], removed: [], changes: tally.changes(@arbiter) }
+  plan = make_plan(@arbiter, @next_serial, steps)
+  var applied = Applied<V> { ids: [], removed: [], changes: Changes {} }
   for at, step in take steps {
     invariant @next_serial == old @next_serial + count_adds((old steps)[..at])
     invariant has_serials(applied.ids, old @next_serial, @next_serial)
@@ -66,12 +67,13 @@ pub fn MultiKeyMap.apply(edit self, take steps: List<Step<K, V>>) -> Applied<V> 
       }
       :remove(id) => {
         value = @values.swap_remove(id) else never
-        applied.removed.push(Removal { value, was_active: tally.was_active(@arbiter, id) })
+        applied.removed.push(Removal { value, was_active: @arbiter.is_active(id) })
       }
       :amend(_, _, _) => {}
     }
   }
 
+  applied.changes = @arbiter.revise(plan).changes
   applied
 }
 
@@ -103,45 +105,42 @@ fn added_values<K: Key + Copy + Owned, V: Owned>(take steps: List<Step<K, V>>) -
   values
 }
 
-// Makes the steps' changes to keys and priorities, which is all of a batch but its values.
-fn run_steps<K: Key + Copy + Owned, V: Owned>(
-  edit arbiter: Arbiter<K>,
+// Works out what each entry that the steps name is left needing, which is all of a batch but its
+// values.
+fn make_plan<K: Key + Copy + Owned, V: Owned>(
+  arbiter: Arbiter<K>,
   first_serial: Size,
   steps: [Step<K, V>],
-) -> Tally<K> {
-  proved require arbiter.is_settled() and every id: Id {
+) -> Plan<K> {
+  proved require every id: Id {
     if arbiter.has(id) { id.serial < first_serial }
   }
 
   proved require every at in 0..steps.size { not is_at_fault(arbiter, steps, at) }
-  claim arbiter.is_settled() and results_in(old arbiter, steps, first_serial, arbiter)
-  claim identical(result.before, old arbiter) and result.leads_to(arbiter)
+  claim is_plan_for(arbiter, steps, first_serial, result)
 
-  var tally = Tally<K>.new(arbiter), serial = first_serial
+  var plan = Plan<K>(), serial = first_serial
   for at, step in steps {
-    invariant arbiter.is_settled() and results_in(old arbiter, steps[..at], first_serial, arbiter)
-    invariant identical(tally.before, old arbiter) and tally.leads_to(arbiter)
+    invariant is_plan_for(arbiter, steps[..at], first_serial, plan)
     invariant serial == first_serial + count_adds(steps[..at])
 
-    prove not is_at_fault(old arbiter, steps, at)
+    prove not is_at_fault(arbiter, steps, at)
     match step {
       :add(keys, priority, _) => {
-        tally.put(
-          edit arbiter,
-          entry_id.make_id(serial),
-          Needs.new(without_repeats(keys), priority),
-        )
+        plan[entry_id.make_id(serial)] = Revision { keys: without_repeats(keys), priority }
         serial += 1
       }
-      :remove(id) => tally.put(edit arbiter, id, none)
+      :remove(id) => plan[id] = none
       :amend(id, keys, priority) => {
-        needs = amended(arbiter, id, keys, priority) else never
-        tally.put(edit arbiter, id, needs)
+        unchanged = Revision<K> { keys: none, priority: arbiter.priority_of(id) else never }
+        edit revision = plan.get_or_insert(id, unchanged) else never
+        if keys is some(named) { revision.keys = without_repeats(named) }
+        if priority is some(given) { revision.priority = given }
       }
     }
   }
 
-  tally
+  plan
 }
 
 // An entry that a batch would activate. One that it would add has no id yet, so it's named by its
@@ -164,8 +163,8 @@ BadStep is Shown {
   }
 }
 
-// Says what `apply` would report now, or where it would be refused. This makes the steps and undoes
-// them, so it has to be able to edit the map, but every later answer is as if it hadn't been
+// Says what `apply` would report now, or where it would be refused. This makes the change and
+// undoes it, so it has to be able to edit the map, but every later answer is as if it hadn't been
 // called.
 pub fn MultiKeyMap.preview(edit self, steps: [Step<K, V>]) -> Preview fails BadStep {
   claim succeeds == (old self).accepts(steps)
@@ -176,10 +175,12 @@ pub fn MultiKeyMap.preview(edit self, steps: [Step<K, V>]) -> Preview fails BadS
 
   if @first_fault(steps) is some(step) { fail BadStep { step } }
 
-  tally = run_steps(edit @arbiter, @next_serial, steps)
-  changes = tally.changes(@arbiter)
+  arbitration.Revised { changes, undo } = @arbiter.revise(make_plan(@arbiter, @next_serial, steps))
   prove (old self).has_outcome(steps, Outcome { after: @arbiter, changes })
-  tally.undo(edit @arbiter)
+
+  // Waiting entries may end up in other lines, which no answer depends on. It saves the next change
+  // from trying again those that were just turned away.
+  _ = @arbiter.revise(undo)
   proof arbitration.same_wants_settle_alike(@arbiter, old @arbiter)
 
   activated = previewed(changes.activated, steps, @next_serial)

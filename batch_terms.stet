@@ -89,6 +89,31 @@ spec fn results_in<K: Key + Copy + Owned, V: Owned>(
   }
 }
 
+// Whether a plan gives each entry just what the steps would.
+spec fn is_plan_for<K: Key + Copy + Owned, V: Owned>(
+  before: Arbiter<K>,
+  steps: [Step<K, V>],
+  first_serial: Int,
+  plan: Plan<K>,
+) -> Bool {
+  every id: Id {
+    keys = keys_given(steps, first_serial, id)
+    priority = priority_given(steps, first_serial, id)
+    match plan.get(id) {
+      none => is_left(before, steps, first_serial, id) == before.has(id)
+        and keys is none
+        and priority is none
+      some(none) => not is_left(before, steps, first_serial, id)
+      some(some(revision)) => is_left(before, steps, first_serial, id)
+        and revision.priority == (priority else before.priority_of(id))
+        and match keys {
+          some(named) => revision.keys is some(kept) and is_without_repeats(kept, named)
+          none => revision.keys is none and before.has(id)
+        }
+    }
+  }
+}
+
 spec fn is_left<K: Key + Copy + Owned, V: Owned>(
   before: Arbiter<K>,
   steps: [Step<K, V>],

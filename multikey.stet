@@ -7,11 +7,10 @@ pub module
 
 part batch, batch_terms, rename
 
-import ./arbiter as arbitration { Arbiter, is_same_set }
+import ./arbiter as arbitration { Arbiter, Plan, Revision, is_same_set }
 import ./id as entry_id
 import ./needs { Needs }
 import ./rank { make_rank }
-import ./tally { Tally }
 
 // Names an entry of the map that returned it, and is never reused by that map. Ids sort oldest
 // first.
@@ -111,21 +110,10 @@ pub fn MultiKeyMap.amend(edit self, id: Id, keys: [K]? = none, priority: Int? = 
   claim @add_count() == (old self).add_count()
   claim terminates
 
-  needs = try amended(@arbiter, id, keys, priority)
-  @arbiter.put(id, needs).changes
-}
-
-// Returns what an entry would need after an amendment, or none if there's no such entry.
-fn amended<K: Key + Copy + Owned>(
-  arbiter: Arbiter<K>,
-  id: Id,
-  keys: [K]?,
-  priority: Int?,
-) -> Needs<K>? {
-  old_keys = try arbiter.keys_of(id)
-  old_priority = try arbiter.priority_of(id)
+  old_keys = try @keys_of(id)
+  old_priority = try @priority_of(id)
   new_keys = if keys is some(named) { without_repeats(named) } else { copy old_keys }
-  Needs.new(new_keys, priority else old_priority)
+  @arbiter.put(id, Needs.new(new_keys, priority else old_priority)).changes
 }
 
 // Whether an entry is in the map, active or waiting.

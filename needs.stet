@@ -20,6 +20,8 @@ pub fn Needs.new(take keys: List<K>, priority: Int) -> Needs<K> {
   Needs { keys, priority, ordered: [], found_at: 0, moves: 0 }
 }
 
+pub fn Needs.into_keys(take self) -> List<K> { take @keys }
+
 // Has later searches go by `order`, and not by the order in which the keys were named. Returns
 // false if they do already.
 pub fn Needs.adopt_order(edit self, edit order: KeyOrder<K>) -> Bool {
