@@ -91,6 +91,27 @@ sed -i 's/^fn main() {$/&\n  Console.print("{minutes_in(2)}")  \/\/ 120/' src/ma
 release_and_compare
 grep -q 'Stet proved [0-9]* claims' out/main.report
 
+echo "A program with a claim of its own, that renames a record of a size"
+cat > src/main.stet <<'PROGRAM'
+import local/multikey { MultiKeyMap }
+
+data RoomId { number: Size }
+
+fn minutes_in(hours: u8) -> Int {
+  claim result >= 0
+
+  Int(hours) * 60
+}
+
+fn main() {
+  var bookings = MultiKeyMap<RoomId, Int>.new()
+  (hall, lab) = (RoomId { number: 1 }, RoomId { number: 2 })
+  _ = bookings.add([hall], 1, minutes_in(2))
+  Console.print("{bookings.rename(hall, lab).rekeyed}")  // [#0]
+}
+PROGRAM
+release_and_compare
+
 echo "A program that has only one key so far"
 cat > src/main.stet <<'PROGRAM'
 import local/multikey { MultiKeyMap }
