@@ -248,71 +248,3 @@ pub proof fn rankings_agree<K: Key + Copy + Owned>(arbiter: Arbiter<K>, a: [Id],
 
   same_members_sorted(a, b, (first, second) => arbiter.outranks(first, second))
 }
-
-// ## Two arbiters that differ in one entry
-
-// Whether both have the same active entries, which hold the same keys.
-pub spec fn Arbiter.has_same_holders(self, other: Arbiter<K>) -> Bool {
-  (every id: Id { @is_active(id) == other.is_active(id) })
-    and every key: K { @holder(key) == other.holder(key) }
-}
-
-// Whether a stronger entry holds one of these keys.
-pub spec fn Arbiter.blocks(self, keys: [K], rank: Rank) -> Bool {
-  any key: K { keys.has(key) and @stronger_holder(key, rank) is not none }
-}
-
-// Whether an entry is active, and has this rank or a stronger one.
-spec fn Arbiter.is_active_ahead_of(self, id: Id, rank: Rank) -> Bool {
-  @is_active(id) and @rank_of(id) is some(own) and own <= rank
-}
-
-// A change to one entry affects no others, except those that it outranks while it's active.
-pub proof fn only_weaker_entries_are_affected<K: Key + Copy + Owned>(
-  a: Arbiter<K>,
-  b: Arbiter<K>,
-  id: Id,
-) {
-  require a.is_settled(), b.is_settled(), every other: Id { other == id or b.has_kept(a, other) }
-  claim if not a.is_active(id) and not b.is_active(id) { b.has_same_holders(a) }
-  claim every key: K {
-    if a.holder(key) is some(holder) and is_unaffected(a, b, id, holder) { b.holder(key) == holder }
-  }
-
-  prove every rank: Rank {
-    if rank.id != id and is_unaffected(a, b, id, rank) {
-      a.waiting.has(rank) == b.waiting.has(rank)
-    }
-  } by {
-    still_waits(a, b, id, rank)
-    still_waits(b, a, id, rank)
-  }
-}
-
-spec fn is_unaffected<K: Key + Copy + Owned>(
-  a: Arbiter<K>,
-  b: Arbiter<K>,
-  id: Id,
-  rank: Rank,
-) -> Bool {
-  not a.is_active_ahead_of(id, rank) and not b.is_active_ahead_of(id, rank)
-}
-
-proof fn still_waits<K: Key + Copy + Owned>(a: Arbiter<K>, b: Arbiter<K>, id: Id, rank: Rank) {
-  require a.is_settled(), b.is_settled(), every other: Id { other == id or b.has_kept(a, other) }
-  claim if rank.id != id and is_unaffected(a, b, id, rank) and a.waiting.has(rank) {
-    b.waiting.has(rank)
-  }
-
-  decreases (Int.max_value() - rank.priority(), rank.id.serial)
-
-  if rank.id != id
-      and is_unaffected(a, b, id, rank)
-      and a.waiting.key_of(rank) is some(key)
-      and a.holder(key) is some(holder) {
-    still_waits(b, a, id, holder)
-
-    // Its blocker is unaffected too, so it holds the same key in b.
-    prove b.wants(rank, key) and b.holder(key) == holder
-  }
-}

@@ -10,7 +10,6 @@ part batch, batch_terms, rename
 import ./arbiter as arbitration { Arbiter, Plan, Revision, is_same_set }
 import ./id as entry_id
 import ./needs { Needs }
-import ./rank { make_rank }
 
 // Names an entry of the map that returned it, and is never reused by that map. Ids sort oldest
 // first.
