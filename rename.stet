@@ -34,7 +34,8 @@ pub fn MultiKeyMap.rename(edit self, old_key: K, new_key: K) -> Changes {
 }
 
 fn plan_rename<K: Key + Copy + Owned>(arbiter: Arbiter<K>, old_key: K, new_key: K) -> Plan<K> {
-  // The map's own claims need only this one, so a user's release needn't prove the other.
+  // The map's invariant needs only this first claim, which says nothing about keys. So a user's
+  // release doesn't depend on the second being proved for its type of key.
   claim every id, revision in result { arbiter.has(id) and revision is not none }
   claim every id: Id {
     if arbiter.keys_of(id) is some(keys) and keys.has(old_key) {
@@ -66,7 +67,16 @@ fn plan_rename<K: Key + Copy + Owned>(arbiter: Arbiter<K>, old_key: K, new_key: 
 fn renamed<K: Key + Copy + Owned>(keys: [K], old_key: K, new_key: K) -> List<K> {
   claim is_renamed(result, keys, old_key, new_key)
 
-  without_repeats(keys.map(key => if key == old_key { new_key } else { key }))
+  // Stet can't prove anything about `map` on keys of the type `()`, so this and `replaced` avoid
+  // it.
+  var named = List<K>()
+  for at, key in keys {
+    invariant named == replaced(keys[..at], old_key, new_key)
+
+    named.push(if key == old_key { new_key } else { key })
+  }
+
+  without_repeats(named)
 }
 
 // The claims above are written in terms of these definitions, which are never compiled.
@@ -89,7 +99,8 @@ spec fn replaced<K: Key + Copy + Owned>(keys: [K], old_key: K, new_key: K) -> [K
       == ((key != old_key and keys.has(key)) or (key == new_key and keys.has(old_key)))
   }
 
-  keys.map(key => if key == old_key { new_key } else { key })
+  last = keys.last() else return []
+  replaced(keys[..keys.size - 1], old_key, new_key) + [if last == old_key { new_key } else { last }]
 }
 
 // Whether a plan renames the key in an entry, and leaves its priority.

@@ -12,6 +12,7 @@ import ../proved
 
 type Resource = room(Text) | projector
 data Slot { resource: Resource, hour: u8 }
+data RoomId { number: Size }
 
 // This can't be copied, and its float may not even equal itself.
 unique type Ticket { owners: List<Text>, price: F64 }
@@ -21,6 +22,7 @@ fn main() {
   use_everything<u8, ()>(0, () => ())
   use_everything<Text, Text>("room", () => "talk")
   use_everything<(Text, Int), List<u8>>(("room", 9), () => [])
+  use_everything<RoomId, Int>(RoomId { number: 1 }, () => 0)
   use_everything<Slot, Ticket>(Slot { resource: :projector, hour: 9 }, () => Ticket {
     owners: [],
     price: 0.0,

@@ -1,6 +1,7 @@
 #!/bin/sh
-# Releases two programs for each of many types of key: one that renames a key, and one that makes
-# every kind of change. Each has a claim of its own, so its release proves the package's again.
+# Releases three programs for each of many types of key: one that renames a key, one that makes every
+# kind of change, and one that claims what a rename does. Each has a claim of its own, so its release
+# proves the package's again.
 #
 # Run this from the package's folder after any change to a proof. It takes about half a minute for
 # each type. To try just some, pass their names.
@@ -50,13 +51,22 @@ every_change='
   _ = map.ids()
   _ = map.remove(id)'
 
+rename_with_a_claim='
+  move(edit map, id, second, first)
+}
+
+fn move(edit map: multikey.MultiKeyMap<Room, Int>, id: multikey.Id, from: Room, to: Room) {
+  claim if (old map).needs(id, from) { map.needs(id, to) and (from == to or not map.needs(id, from)) }
+
+  _ = map.rename(from, to)'
+
 # Takes a name, the declaration of Room, two keys, and what the rename reports if that isn't [#0].
 try_key() {
   case "$only" in "  " | *" $1 "*) ;; *) return ;; esac
-  for rest in "  _ = id" "$every_change"; do
+  for rest in "  _ = id" "$every_change" "$rename_with_a_claim"; do
     if ! release "$2" "$3" "$4" "$rest" "${5:-[#0]}"; then
       echo "$1: FAILED"
-      grep -A 3 -e 'error' -e 'not proved: no proof' ../log | head -n 12 | cut -c 1-400
+      grep -v '^[0-9]* s: ' ../log | head -n 8 | cut -c 1-400
       failed="$failed $1"
       return
     fi
