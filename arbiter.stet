@@ -36,8 +36,6 @@ pub data Changes {
   rekeyed: List<Id> = [],
 }
 
-pub data Replaced<K: Key + Copy + Owned> { previous: Needs<K>?, changes: Changes }
-
 // One chain of displacements and returns: what it has done, and what's left to do.
 type Chain<K: Key + Copy + Owned> {
   displaced: List<Rank> = [],
@@ -122,12 +120,12 @@ fn Arbiter.ids_of(self, ranks: [Rank]) -> List<Id> {
   ranks.map(rank => rank.id)
 }
 
-// Gives an entry new needs, and returns those that it had. None means that it isn't here, so this
-// adds, amends and removes.
-internal fn Arbiter.put(edit self, id: Id, take needs: Needs<K>?) -> Replaced<K> {
+// Gives an entry new needs. None means that it isn't here, so this adds, amends and removes. It's
+// `revise` for just one entry, without the cost of a plan.
+internal fn Arbiter.put(edit self, id: Id, take needs: Needs<K>?) -> Changes {
   proved require @is_settled()
-  claim @is_settled() and @differs_by(old self, result.changes)
-  claim @has_needs(id, old needs) and (old self).has_needs(id, result.previous)
+  claim @is_settled() and @differs_by(old self, result)
+  claim @has_needs(id, old needs)
   claim every other: Id { other == id or @has_kept(old self, other) }
 
   var chain = @start_chain(proof_only([id]))
@@ -143,7 +141,7 @@ internal fn Arbiter.put(edit self, id: Id, take needs: Needs<K>?) -> Replaced<K>
     changes.rekeyed.push(id)
   }
 
-  Replaced { previous, changes }
+  changes
 }
 
 fn Arbiter.start_chain(self, subjects: ProofOnly<List<Id>>) -> Chain<K> {

@@ -63,7 +63,7 @@ pub fn MultiKeyMap.add(edit self, keys: [K], priority: Int, take value: V) -> Ad
   id = entry_id.make_id(@next_serial)
   @next_serial += 1
   @values[id] = value
-  Added { id, changes: @arbiter.put(id, Needs.new(without_repeats(keys), priority)).changes }
+  Added { id, changes: @arbiter.put(id, Needs.new(without_repeats(keys), priority)) }
 }
 
 fn without_repeats<K: Key + Copy>(keys: [K]) -> List<K> {
@@ -87,7 +87,7 @@ pub fn MultiKeyMap.remove(edit self, id: Id) -> Removed<V>? {
 
   was_active = @is_active(id)
   value = try @values.swap_remove(id)
-  Removed { value, was_active, changes: @arbiter.put(id, none).changes }
+  Removed { value, was_active, changes: @arbiter.put(id, none) }
 }
 
 // Gives an entry, active or waiting, new keys, a new priority or both. It keeps its id, its value,
@@ -112,7 +112,7 @@ pub fn MultiKeyMap.amend(edit self, id: Id, keys: [K]? = none, priority: Int? = 
   old_keys = try @keys_of(id)
   old_priority = try @priority_of(id)
   new_keys = if keys is some(named) { without_repeats(named) } else { copy old_keys }
-  @arbiter.put(id, Needs.new(new_keys, priority else old_priority)).changes
+  @arbiter.put(id, Needs.new(new_keys, priority else old_priority))
 }
 
 // Whether an entry is in the map, active or waiting.
