@@ -36,6 +36,9 @@ pub data Changes {
   rekeyed: List<Id> = [],
 }
 
+// Where an entry was before a chain took it out.
+type Standing<K: Key + Copy + Owned> = absent | active | waiting_for(K)
+
 // One chain of displacements and returns: what it has done, and what's left to do.
 type Chain<K: Key + Copy + Owned> {
   displaced: List<Rank> = [],
@@ -129,15 +132,15 @@ internal fn Arbiter.put(edit self, id: Id, take needs: Needs<K>?) -> Changes {
   claim every other: Id { other == id or @has_kept(old self, other) }
 
   var chain = @start_chain(proof_only([id]))
-  (previous, was_active) = @withdraw(id, edit chain)
+  (previous, standing) = @withdraw(id, edit chain)
   if take needs is some(next) {
     @follow(edit chain, until: make_rank(next.priority, id))
-    @enter(id, next, was_active, edit chain)
+    @enter(id, next, standing, edit chain)
   }
 
   @follow(edit chain)
   var changes = @report(chain)
-  if was_active and previous is some(held) and @holds_other_than(id, held.keys) {
+  if standing is :active and previous is some(held) and @holds_other_than(id, held.keys) {
     changes.rekeyed.push(id)
   }
 
@@ -151,51 +154,63 @@ fn Arbiter.start_chain(self, subjects: ProofOnly<List<Id>>) -> Chain<K> {
   Chain { before: proof_only(self), subjects }
 }
 
-// Takes an entry out, if it's here. Returns its needs, and whether it was active.
-fn Arbiter.withdraw(edit self, id: Id, edit chain: Chain<K>) -> (Needs<K>?, Bool) {
+// Takes an entry out, if it's here. Returns its needs, and where it was.
+fn Arbiter.withdraw(edit self, id: Id, edit chain: Chain<K>) -> (Needs<K>?, Standing<K>) {
   proved require @is_withdrawing(chain) and @has_kept(chain.before, id)
   claim @is_withdrawing(chain)
-  claim (old self).has_needs(id, result.0) and result.1 == chain.before.is_active(id)
+  claim (old self).has_needs(id, result.0) and (result.1 is :active) == chain.before.is_active(id)
   claim not @has(id) and every other: Id { other == id or @has_kept(old self, other) }
   claim identical(chain, Chain { ..old chain, loose_keys: chain.loose_keys })
 
-  var needs = @wanted.swap_remove(id) else return (none, false)
+  var needs = @wanted.swap_remove(id) else return (none, :absent)
   needs.drop_order(edit @order)
-  was_active = @waiting.leave(make_rank(needs.priority, id)) is none
-  if was_active {
-    release(edit @holders, needs.keys, @waiting, edit chain.loose_keys)
+  if @waiting.leave(make_rank(needs.priority, id)) is some(key) {
+    return (needs, :waiting_for(key))
   }
 
-  (needs, was_active)
+  release(edit @holders, needs.keys, @waiting, edit chain.loose_keys)
+  (needs, :active)
 }
 
 // Puts an entry in and decides it, once the chain has decided all that outrank it.
-fn Arbiter.enter(edit self, id: Id, take needs: Needs<K>, was_active: Bool, edit chain: Chain<K>) {
+fn Arbiter.enter(
+  edit self,
+  id: Id,
+  take needs: Needs<K>,
+  standing: Standing<K>,
+  edit chain: Chain<K>,
+) {
   proved require chain.subjects.has(id)
     and not @has(id)
-    and was_active == chain.before.is_active(id)
+    and (standing is :active) == chain.before.is_active(id)
   proved require @has_followed(chain, make_rank(needs.priority, id))
   claim @is_mid_chain(chain) and @is_decided(chain, chain.latest)
   claim @has_needs(id, old needs) and every other: Id { other == id or @has_kept(old self, other) }
   claim chain.latest == make_rank(old needs.priority, id) and chain.has_same_start(old chain)
 
   rank = make_rank(needs.priority, id)
+  was_active = standing is :active
   chain.latest = rank
   @wanted[id] = needs
   key = @blocked_key(rank, []) else return @activate(rank, edit chain, was_active)
-  @waiting.join(rank, @choose_line(rank, key))
+  @waiting.join(rank, @choose_line(rank, key, standing))
   if was_active { chain.displaced.push(rank) }
 }
 
 // Returns the key that an entering entry should wait for, given one that's held against it. Entries
 // that need the same keys have to start in the same line, whichever they named first, or they'd be
 // called at different times and form different crowds. So each takes the first in `holders`.
-fn Arbiter.choose_line(self, rank: Rank, blocked: K) -> K {
+fn Arbiter.choose_line(self, rank: Rank, blocked: K, standing: Standing<K>) -> K {
   proved require @wants(rank, blocked) and @stronger_holder(blocked, rank) is not none
   claim @wants(rank, result) and @stronger_holder(result, rank) is not none
 
-  // An entry that waits alone needn't read the rest of its keys.
+  // An entry needn't look up all of its keys if it waits alone, or can go back to its old line.
   if @waiting.first(blocked) is none { return blocked }
+  if standing is :waiting_for(key)
+      and is_held_against(@holders, key, rank)
+      and @wanted[rank.id].keys.has(key) {
+    return key
+  }
 
   var chosen = blocked, first_at = @holders.position(blocked) else never
   for key in @wanted[rank.id].keys {
@@ -307,10 +322,12 @@ fn Arbiter.choose_crowd(
   claim every key in result.0 { @wants(rank, key) }
   claim result.0.has(result.1) and @stronger_holder(result.1, rank) is not none
 
-  // Entries mustn't scatter just because they named their keys in different orders. They're sorted
-  // only now, since that would slow the many adds whose entries never wait in a crowd.
+  // Entries mustn't scatter just because they named their keys in different orders. Sorting the
+  // keys any sooner would slow the many adds whose entries never wait in a crowd.
   var key = blocked
-  if @wanted[rank.id].adopt_order(edit @order) { key = @blocked_key(rank, shared) else never }
+  if shared.is_empty() and @wanted[rank.id].adopt_order(edit @order) {
+    key = @blocked_key(rank, shared) else never
+  }
 
   if @should_start_over(rank, shared, key) { shared = [awaited] }
   @order.insert(edit shared, key)

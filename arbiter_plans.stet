@@ -15,7 +15,7 @@ pub type Plan<K: Key + Copy + Owned> = Map<Id, Revision<K>?>
 pub data Revised<K: Key + Copy + Owned> { changes: Changes, undo: Plan<K> }
 
 // An entry that has been taken out or is new, and that the chain has yet to get to.
-data Arrival<K: Key + Copy + Owned> { needs: Needs<K>, was_active: Bool }
+data Arrival<K: Key + Copy + Owned> { needs: Needs<K>, standing: Standing<K> }
 
 internal fn Arbiter.revise(edit self, take plan: Plan<K>) -> Revised<K> {
   proved require @is_settled()
@@ -59,6 +59,8 @@ fn Arbiter.withdraw_all(
   }
 
   var arrivals = Map<Id, Arrival<K>>(), undo = Plan<K>()
+  arrivals.reserve(plan.size)
+  undo.reserve(plan.size)
   ids = plan.keys()
   for at, id in ids {
     invariant @is_withdrawing(chain) and chain.has_same_start(old chain)
@@ -70,9 +72,9 @@ fn Arbiter.withdraw_all(
     }
 
     revision = plan.swap_remove(id) else never
-    (previous, was_active) = @withdraw(id, edit chain)
+    (previous, standing) = @withdraw(id, edit chain)
     (next, back) = exchange(previous, revision)
-    if take next is some(needs) { arrivals[id] = Arrival { needs, was_active } }
+    if take next is some(needs) { arrivals[id] = Arrival { needs, standing } }
     undo[id] = back
   }
 
@@ -101,7 +103,9 @@ fn restoring<K: Key + Copy + Owned>(take previous: Needs<K>?) -> Revision<K>? {
 fn Arbiter.enter_all(edit self, take arrivals: Map<Id, Arrival<K>>, edit chain: Chain<K>) {
   proved require @is_withdrawing(chain)
   proved require every id, arrival in arrivals {
-    chain.subjects.has(id) and not @has(id) and arrival.was_active == chain.before.is_active(id)
+    chain.subjects.has(id)
+      and not @has(id)
+      and (arrival.standing is :active) == chain.before.is_active(id)
   }
 
   claim @is_mid_chain(chain) and @is_decided(chain, chain.latest)
@@ -132,9 +136,9 @@ fn Arbiter.enter_all(edit self, take arrivals: Map<Id, Arrival<K>>, edit chain: 
       }
     }
 
-    Arrival { needs, was_active } = arrivals.swap_remove(rank.id) else never
+    Arrival { needs, standing } = arrivals.swap_remove(rank.id) else never
     @follow(edit chain, until: rank)
-    @enter(rank.id, needs, was_active, edit chain)
+    @enter(rank.id, needs, standing, edit chain)
   }
 }
 
@@ -193,7 +197,7 @@ spec fn Arbiter.has_withdrawn(
   keys = arrival?.needs.keys
   not @has(id)
     and is_revision(before.keys_of(id), revision, keys, arrival?.needs.priority)
-    and (if arrival is some(entry) { entry.was_active == before.is_active(id) })
+    and (if arrival is some(entry) { (entry.standing is :active) == before.is_active(id) })
     and undo is some(back)
     and is_revision(keys, back, before.keys_of(id), before.priority_of(id))
 }
