@@ -214,6 +214,7 @@ fn Arbiter.choose_line(self, rank: Rank, blocked: K, standing: Standing<K>) -> K
 
   var chosen = blocked, first_at = @holders.position(blocked) else never
   for key in @wanted[rank.id].keys {
+    // Whichever key is chosen, it blocks the entry.
     invariant @wants(rank, chosen) and @stronger_holder(chosen, rank) is not none
 
     if @holders.position(key) is some(at)

@@ -225,6 +225,8 @@ pub proof fn same_wants_settle_alike<K: Key + Copy + Owned>(a: Arbiter<K>, b: Ar
   // An entry that waits in either one waits in the other.
   prove every rank: Rank { a.waiting.has(rank) == b.waiting.has(rank) } by {
     waits_in_both(a, b, rank)
+
+    // The same goes the other way.
     waits_in_both(b, a, rank)
   }
 }

@@ -63,6 +63,7 @@ fn Arbiter.withdraw_all(
   undo.reserve(plan.size)
   ids = plan.keys()
   for at, id in ids {
+    // Nobody is let in until all of them are out.
     invariant @is_withdrawing(chain) and chain.has_same_start(old chain)
     invariant every other: Id { plan.has(other) == ids[at..].has(other) }
     invariant every other, revision in plan { identical(some(revision), (old plan).get(other)) }

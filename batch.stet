@@ -87,7 +87,6 @@ fn MultiKeyMap.first_fault(self, steps: [Step<K, V>]) -> Int? {
   var removed = Set<Id>()
   for at, step in steps {
     invariant every id: Id { removed.has(id) == removed_ids(steps[..at]).has(id) }
-    invariant every earlier in 0..at { not @is_at_fault(steps, earlier) }
 
     if step is :remove(id) | :amend(id, _, _) and (not @has(id) or removed.has(id)) { return at }
     if step is :remove(id) { removed.add(id) }

@@ -48,6 +48,7 @@ fn plan_rename<K: Key + Copy + Owned>(arbiter: Arbiter<K>, old_key: K, new_key: 
   var plan = Plan<K>()
   ids = arbiter.needing(old_key)
   for at, id in ids {
+    // This is for the first claim, so that it doesn't rest on the next invariant.
     invariant every other, revision in plan { arbiter.has(other) and revision is not none }
     invariant every other: Id {
       if ids[..at].has(other) {
