@@ -29,7 +29,7 @@ fn Queue.draw(seed: Int) -> Queue {
     entry_count: 1000 + rng.below(4000),
     key_count,
     held_count: 2 + rng.below(key_count / 2),
-    turn_count: 10_000,
+    turn_count: 40_000,
     priority_count: 1 + rng.below(2) * 1000,
     own_key_count: rng.below(3),
     percent_replaced: rng.below(2) * 20,
