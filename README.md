@@ -62,7 +62,7 @@ A `MultiKeyMap<K, V>` has keys of any type that a Map's could be, as long as the
 ## Renaming a key
 `rename(old_key, new_key)` puts the new key where the old one was in each entry's list of keys. Entries keep their ids, values, priorities, ages and other keys. The old key's holder is `rekeyed` if it stays active, and an entry that waits both before and after isn't listed. The old name isn't remembered. Renaming a key that no entry needs, or a key to itself, changes nothing. A rename can't be a step of a batch.
 
-If some entry needs the new key already, **the two keys become one.** If they had different holders, the weaker is displaced, and that can set off a chain. An entry that needed both has the key once, at the earlier of its two places. To swap two names, go by way of a third that nobody needs.
+If some entry needs the new key already, **the two keys become one.** If they had different holders, the weaker is displaced, and that can set off a chain. An entry that needed both has the key once, at the earlier of its two places. Renaming the key back doesn't part them. To swap two names, go by way of a third that nobody needs.
 
 ## Batches and previews
 A batch is a list of steps. A `Step<K, V>` is `:add(keys, priority, value)`, `:remove(id)` or `:amend(id, keys, priority)`, where `none` keeps the keys or the priority. A remove or an amendment has to name an entry that was in the map before the batch, and that no earlier step removes. A step's number is its index in the list, so the first is 0.
@@ -74,15 +74,17 @@ A batch is a list of steps. A `Step<K, V>` is `:add(keys, priority, value)`, `:r
 
 If a step is at fault, it does nothing, and fails with `Refused { step, values }`. That has the first such step, and the values of all the batch's adds, in order.
 
-`preview(steps)` only borrows the steps, so you can apply them afterward, even if their values can't be copied. It returns the three lists that `apply` would report now, or fails with `BadStep { step }`. Each item of its `activated` is `:existing(id)`, or `:added(step)` for a new entry. The other two lists can't have new entries, so they hold plain ids. A preview makes the steps and undoes them, so it needs a map that you can edit, but it changes no later answer or id.
+`preview(steps)` only borrows the steps, so you can apply them afterward, even if their values can't be copied. It returns the three lists that `apply` would report now, or fails with `BadStep { step }`. Each item of its `activated` is `:existing(id)`, or `:added(step)` for a new entry. The other two lists can't have new entries, so they hold plain ids. A preview makes the change and undoes it, so it needs a map that you can edit, but it changes no later answer or id.
 
 ## What a change costs
 A waiting entry stands in line for one key that a stronger entry holds, and isn't looked at until that key comes free. Then the line is tried in order, only until someone takes the key. So a change visits the entries that it displaces or activates, and those that it tries and finds blocked on another key. Each visit costs at most a few hash lookups for each of the entry's keys, and a few searches of sorted lines.
 
 - An amendment is one chain. The entry is decided again at its new rank, before any weaker one can take its keys, so it doesn't set off the chains that a remove and an add would.
-- A batch follows each step's chain in turn, even one that a later step undoes. It takes about twice as long as its steps would singly, and a preview about three times.
-- A rename reads every entry's keys, since the map keeps no index of who needs each. With a million entries of two keys, that took about 4 ms for Ints and 10 ms for texts. It then takes out and puts back each waiting entry that needs the old key, and follows at most one chain.
-- Entries that have been turned away by the same keys form a *crowd*, and only its strongest is tried. So if thousands of entries want a few keys that are held by turns, they soon form a few crowds, and the cost of a turn no longer depends on how many there are. The order in which they named their keys makes little difference: an entry's keys are sorted into one common order when it first joins a crowd, which takes a second copy of them. Now and then an entry leaves its crowd and starts over, so a key that no longer matters doesn't keep crowds apart.
+- A batch is one chain too. Its steps are first added up into what each entry ends with, so it spends nothing on displacements and returns that its own later steps undo, whatever their order. A preview is that chain and the one that leads back. If the steps set off no chains, a batch takes about twice as long as they would singly, and a preview about three times.
+- A batch or a preview takes memory for its steps, the keys that they give and the entries that its chain visits. It keeps no copy of the keys that an entry already has, however often it names that entry.
+- A rename reads every entry's keys, since the map keeps no index of who needs each. With a million entries of two keys, that took about 4 ms for Ints and 10 ms for texts. It then amends all the entries that need the old key in one chain, as a batch would.
+- Entries that have been turned away by the same keys form a *crowd*, and only its strongest is tried. So if thousands of entries want a few keys that are held by turns, they soon form a few crowds, and the cost of a turn no longer depends on how many there are. Now and then an entry leaves its crowd and starts over, so a key that no longer matters doesn't keep crowds apart.
+- The order in which entries named their keys makes little difference. When an entry first joins a crowd, it keeps a second copy of its keys, sorted into an order that all entries share, and searches that from then on. With 20,000 entries that need the same 20 keys, four of them held at a time, 100,000 turns took about 2 s, shuffled or not.
 - The search for a blocked key resumes where it last ended. So an entry whose many keys come free one by one doesn't search them all each time. It does go through the keys that its crowd shares, which matters only if hundreds of entries share hundreds of keys.
 
 The worst case is many entries that keep being turned away, each by a different set of keys, since each turn tries every crowd. NOTES.md has an example.
@@ -106,20 +108,19 @@ After any adds, removes, amendments, renames, batches and previews (proved.stet,
 - A key that's named twice counts once, and keeps the place where it was first named.
 - `ids()` lists every entry, strongest first, and `size()` is their number. No id is given out twice, even after its entry is removed.
 - Replacing a value through `get` or `value_of` leaves alone the other values, every entry's keys, and which entries are active.
-- An add, a remove or an amendment tries to bring back a waiting entry only if it has removed, amended or displaced the holder of the key that the entry was in line for. It tries no entry twice (`retry` in arbiter.stet).
+- A chain tries to bring back a waiting entry only if it has removed, amended or displaced the holder of the key that the entry was in line for. It tries no entry twice (`retry` in arbiter.stet). That a whole batch or rename is one chain is only tested, by its time.
 - Every add, remove, amendment, rename, batch and preview ends. No lookup or sum in the package's own code can fail, unless a counter passes 2^56 (proofs/types.stet).
 
-The package is generic, and the proofs are checked for five pairs of key and value (proofs/types.stet): `<Int, Int>`, `<u8, ()>`, `<Text, Text>`, `<(Text, Int), List<u8>>`, and a record as the key with a value that can't be copied. They assume the claims of Stet's own collections.
+The package is generic, and the proofs are checked for six pairs of key and value (proofs/types.stet): `<Int, Int>`, `<u8, ()>`, `<Text, Text>`, `<(Text, Int), List<u8>>`, a record of one size as the key, and a record of several fields as the key with a value that can't be copied. They assume the claims of Stet's own collections.
 
-If your program has any claim of its own, its release proves some of the package's claims again, for your types. That takes about half a minute, and `proofs/found/` in your project then saves the search. **For some key types those proofs fail, and the program can't be released,** so try a release early. These are known to fail:
-- A key that is or holds a variant with just one case, such as `type Resource = room(Text)`. Use a record, or add a second case.
-- In a program that calls `rename`, some records whose fields are all ranged Ints, such as `data RoomId { number: Size }` or this package's `Id`. Plain `Int` fields work. The key `()` fails too. REVIEWS.md has the details.
+If your program has any claim of its own, its release proves some of the package's claims again, for your types. That takes about half a minute, and `proofs/found/` in your project then saves the search. Calling `rename` doesn't narrow which keys can be released. **One kind of key is known to fail those proofs, so that the program can't be released:** a key that is or holds a variant with just one case, such as `type Resource = room(Text)`. Use a record, or add a second case. No test can try every type, so try a release early.
 
 The package can't be used under `must not panic`.
 
 These are only tested:
 - That a refused batch gives back the values of its adds.
 - How long a change or a preview takes, including how many of the entries that want a freed key are tried. For each of several shapes, some of them drawn at random, test/scale.stet compares the time for one large map with that for many small ones.
-- That a program which adds the package can be released, for a few key types, and that the example above prints what it shows (test/users_release.sh).
+- That the order in which keys were named at most doubles the time (test/naming_order.stet), and how much memory a batch or a preview takes (test/batch_memory.stet).
+- That a program which adds the package can be released, and that the example above prints what it shows (test/users_release.sh). slow/key_types.sh tries 21 types of key, in programs that have claims of their own and rename a key.
 
 The tests also compare the map, after every change and preview, with a model that works everything out from scratch. They do that for Ints, texts, tuples and a user's own types.
