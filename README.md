@@ -87,7 +87,7 @@ A waiting entry stands in line for one key that a stronger entry holds, and isn'
 - The order in which entries named their keys makes little difference. When an entry first joins a crowd, it keeps a second copy of its keys, sorted into an order that all entries share, and searches that from then on. With 20,000 entries that need the same 20 keys, four of them held at a time, 100,000 turns took about 2 s, shuffled or not.
 - The search for a blocked key resumes where it last ended. So an entry whose many keys come free one by one doesn't search them all each time. It does go through the keys that its crowd shares, which matters only if hundreds of entries share hundreds of keys.
 
-The worst case is many entries that keep being turned away, each by a different set of keys, since each turn tries every crowd. NOTES.md has an example.
+The worst case is many entries that keep being turned away, each by a different set of keys, since each turn tries every crowd. NOTES.md has an example. A milder form arises when entries that share many keys keep coming and going, as each new one takes a while to find the large crowd. With 4,600 entries of 18 keys, one of them replaced on every fifth turn, a turn took about 70 µs, in one order or shuffled.
 
 With a million entries, adding or removing one took up to about 3 µs on average in test/scale.stet, and a chain through all of them took under a second.
 
