@@ -57,7 +57,6 @@ A `MultiKeyMap<K, V>` has keys of any type that a Map's could be, as long as the
 - `changes.displaced` lists the entries that were active and now wait, `changes.activated` those that are newly active, and `changes.rekeyed` those that stayed active and now hold a different set of keys. Each list is strongest first, by the priorities after the change. Have the displaced and the rekeyed give up their old keys before anyone takes new ones. A new entry is in `activated` if it got its keys, but a removed one is in neither list, so every listed id can be looked up.
 - A value can be edited in place, through `get` or `value_of`.
 - Ids sort oldest first.
-- Use an id only with the map that returned it. Nothing checks this, and another map's id can find or remove the wrong entry. A copy of a map counts as another, for the ids that are returned after it's made.
 
 ## Renaming a key
 `rename(old_key, new_key)` puts the new key where the old one was in each entry's list of keys. Entries keep their ids, values, priorities, ages and other keys. The old key's holder is `rekeyed` if it stays active, and an entry that waits both before and after isn't listed. The old name isn't remembered. Renaming a key that no entry needs, or a key to itself, changes nothing. A rename can't be a step of a batch.
@@ -77,19 +76,36 @@ If a step is at fault, it does nothing, and fails with `Refused { step, values }
 `preview(steps)` only borrows the steps, so you can apply them afterward, even if their values can't be copied. It returns the three lists that `apply` would report now, or fails with `BadStep { step }`. Each item of its `activated` is `:existing(id)`, or `:added(step)` for a new entry. The other two lists can't have new entries, so they hold plain ids. A preview makes the change and undoes it, so it needs a map that you can edit, but it changes no later answer or id.
 
 ## What a change costs
-A waiting entry stands in line for one key that a stronger entry holds, and isn't looked at until that key comes free. Then the line is tried in order, only until someone takes the key. So a change visits the entries that it displaces or activates, and those that it tries and finds blocked on another key. Each visit costs at most a few hash lookups for each of the entry's keys, and a few searches of sorted lines.
+One change can set off a *chain* of displacements and returns. It takes time for the entries in that chain, and for any that it tries to bring back and finds still blocked, but not for the rest of the map. Each of those costs a few hash lookups for each of its keys, and a few searches of sorted sets. As a rough guide, an add or a remove takes a few microseconds in a map of a million entries, and a chain through all of them takes under a second.
 
-- An amendment is one chain. The entry is decided again at its new rank, before any weaker one can take its keys, so it doesn't set off the chains that a remove and an add would.
-- A batch is one chain too. Its steps are first added up into what each entry ends with, so it spends nothing on displacements and returns that its own later steps undo, whatever their order. A preview is that chain and the one that leads back. If the steps set off no chains, a batch takes about twice as long as they would singly, and a preview about three times.
-- A batch or a preview takes memory for its steps, the keys that they give and the entries that its chain visits. It keeps no copy of the keys that an entry already has, however often it names that entry.
-- A rename reads every entry's keys, since the map keeps no index of who needs each. With a million entries of two keys, that took about 4 ms for Ints and 10 ms for texts. It then amends all the entries that need the old key in one chain, as a batch would.
-- Entries that have been turned away by the same keys form a *crowd*, and only its strongest is tried. So if thousands of entries want a few keys that are held by turns, they soon form a few crowds, and the cost of a turn no longer depends on how many there are. Now and then an entry leaves its crowd and starts over, so a key that no longer matters doesn't keep crowds apart.
-- The order in which entries named their keys makes little difference. When an entry first joins a crowd, it keeps a second copy of its keys, sorted into an order that all entries share, and searches that from then on. With 20,000 entries that need the same 20 keys, four of them held at a time, 100,000 turns took about 2 s, shuffled or not.
-- The search for a blocked key resumes where it last ended. So an entry whose many keys come free one by one doesn't search them all each time. It does go through the keys that its crowd shares, which matters only if hundreds of entries share hundreds of keys.
+| Call | What it costs |
+|-|-|
+| `add`, `remove` | One chain. |
+| `amend` | One chain, which is often much shorter than those of a remove and an add. |
+| `apply` | Its steps and one chain, with nothing spent on what its later steps undo. If the steps set off no chains, it takes about twice as long as they would singly. |
+| `preview` | The same, and the chain that leads back. If the steps set off no chains, it takes about three times as long as they would singly. |
+| `rename` | A read of every entry's keys, and one chain. |
+| `ids` | A sort of all the entries. |
+| `blockers` | A few hash lookups for each of the entry's keys. |
+| The other lookups | A few hash lookups at most. |
 
-The worst case is many entries that keep being turned away, each by a different set of keys, since each turn tries every crowd. NOTES.md has an example. A milder form arises when entries that share many keys keep coming and going, as each new one takes a while to find the large crowd. With 4,600 entries of 18 keys, one of them replaced on every fifth turn, a turn took about 70 µs, in one order or shuffled.
+The order in which entries named their keys makes little difference to the time. A waiting entry that has been tried and found still blocked may keep a second copy of its keys. A batch or a preview takes memory for its steps, the keys that they give and the entries in its chain. It keeps no copy of the keys that an entry already has, however often it names that entry.
 
-With a million entries, adding or removing one took up to about 3 µs on average in test/scale.stet, and a chain through all of them took under a second.
+## Limits
+### Shapes that are slow
+Thousands of entries can cheaply wait for the same few keys, even while stronger entries hold those by turns. These shapes cost more:
+- **Many entries keep being turned away, each by a different set of keys.** Every turn then takes time in proportion to their number, and no method is known that avoids this for every map. Say that 20,000 bookings each want one of 100 rooms and one of 100 projectors, and stronger entries take all the rooms and all the projectors by turns. A turn then takes milliseconds, though no booking changes.
+- **Entries that wait for many of the same keys keep coming and going.** This is a milder form of that. With thousands of entries that share about 20 keys, expect tens of microseconds for each turn.
+- **Hundreds of entries want the same hundreds of keys, which come free one by one.** Freeing them all takes seconds for 1,000 entries of 1,000 keys, and about seven times as long for twice as many of each.
+- **Many keys are renamed in a large map.** Each rename reads every entry, which takes milliseconds for a million of them. If you know which entries need the keys, amend those instead.
+
+### An id from another map
+Use an id only with the map that returned it. An id is just a serial, so `desks.remove(id)` with an id from `rooms` silently removes the desk that has the same one. A copy of a map counts as another, for the ids that are returned after it's made.
+
+### Releasing a program
+If your program has any claim of its own, its release proves some of the package's claims again, for your types. That takes about half a minute, and `proofs/found/` in your project then saves the search. No test can try every type, so try a release early. Two kinds of program are known not to release:
+- **One that has a claim of its own, and whose key is or holds a variant with just one case,** such as `type Resource = room(Text)`. Stet's prover fails on even simple claims about such keys. Use a record, or add a second case.
+- **One that says `must not panic`.** Its release doesn't use the package's proofs that no lookup fails, and Stet's `sorted` has a panic of its own. You can say `must only panic explicitly`.
 
 ## What's proved
 After any adds, removes, amendments, renames, batches and previews (proved.stet, and the claims in multikey.stet, rename.stet and batch.stet):
@@ -112,10 +128,6 @@ After any adds, removes, amendments, renames, batches and previews (proved.stet,
 - Every add, remove, amendment, rename, batch and preview ends. No lookup or sum in the package's own code can fail, unless a counter passes 2^56 (proofs/types.stet).
 
 The package is generic, and the proofs are checked for six pairs of key and value (proofs/types.stet): `<Int, Int>`, `<u8, ()>`, `<Text, Text>`, `<(Text, Int), List<u8>>`, a record of one size as the key, and a record of several fields as the key with a value that can't be copied. They assume the claims of Stet's own collections.
-
-If your program has any claim of its own, its release proves some of the package's claims again, for your types. That takes about half a minute, and `proofs/found/` in your project then saves the search. Calling `rename` doesn't narrow which keys can be released. **One kind of key is known to fail those proofs, so that the program can't be released:** a key that is or holds a variant with just one case, such as `type Resource = room(Text)`. Use a record, or add a second case. No test can try every type, so try a release early.
-
-The package can't be used under `must not panic`.
 
 These are only tested:
 - That a refused batch gives back the values of its adds.
