@@ -1,6 +1,5 @@
-import multikey { Blocker, Changes, MultiKeyMap }
-
-fn new_map() -> MultiKeyMap<Text, Text> { MultiKeyMap.new() }
+import multikey { Changes }
+import ./support/text_map { blocker, new_map }
 
 test "an entry that's given new keys keeps its id, its value, its priority and its place" {
   var map = new_map()
@@ -27,8 +26,8 @@ test "an entry that's given a new priority keeps its age" {
   expect map.ids() == [talk, exam, film]
 
   expect map.amend(talk, priority: 0) == Changes { displaced: [talk], activated: [exam, film] }
-  by_exam = Blocker<Text> { key: "room", holder: exam }
-  by_film = Blocker<Text> { key: "projector", holder: film }
+  by_exam = blocker(exam, "room")
+  by_film = blocker(film, "projector")
   expect map.blockers(talk) == [by_exam, by_film]
   expect map.ids() == [exam, film, talk] and map.ids().sorted() == [talk, film, exam]
 }

@@ -1,6 +1,5 @@
-import multikey { Applied, BadStep, Blocker, Changes, MultiKeyMap, Preview, Refused, Removal, Step }
-
-fn new_map() -> MultiKeyMap<Text, Text> { MultiKeyMap.new() }
+import multikey { Applied, BadStep, Changes, MultiKeyMap, Preview, Refused, Removal, Step }
+import ./support/text_map { blocker, new_map }
 
 // This can't be copied.
 unique type Ticket { name: Text }
@@ -24,16 +23,16 @@ test "a replacement gets the keys ahead of a weaker entry" {
   expect "{applied.ids}" == "[#2]" and applied.changes == Changes { activated: applied.ids }
 }
 
-test "but not ahead of an older entry of the same priority" {
+test "a replacement doesn't get the keys ahead of an older entry of the same priority" {
   var map = new_map()
   outgoing = map.add(["ctrl+f"], 2, "Old").id
   other = map.add(["ctrl+f"], 2, "Other").id
   applied = map.apply([:remove(outgoing), :add(["ctrl+f"], 2, "New")])
   expect applied.changes == Changes { activated: [other] }
-  expect map.blockers(applied.ids[0]) == [Blocker<Text> { key: "ctrl+f", holder: other }]
+  expect map.blockers(applied.ids[0]) == [blocker(other, "ctrl+f")]
 }
 
-test "what happens only between steps isn't reported" {
+test "what happens only between a batch's steps isn't reported" {
   var map = new_map()
   a = map.add(["room"], 1, "A").id
   b = map.add(["room"], 0, "B").id
@@ -134,5 +133,5 @@ test "the last step to give an entry keys or a priority decides what it has" {
 
   expect map.apply(steps).changes == Changes { displaced: [a], activated: [b] }
   expect map.keys_of(a) == ["lab", "room"] and map.priority_of(a) == 0
-  expect map.blockers(a) == [Blocker<Text> { key: "lab", holder: b }]
+  expect map.blockers(a) == [blocker(b, "lab")]
 }

@@ -1,8 +1,5 @@
-import multikey { Blocker, Changes, Id, MultiKeyMap }
-
-fn new_map() -> MultiKeyMap<Text, Text> { MultiKeyMap.new() }
-
-fn blocker(holder: Id, key: Str) -> Blocker<Text> { Blocker { key, holder } }
+import multikey { Changes }
+import ./support/text_map { blocker, new_map }
 
 test "an active entry holds a renamed key in the same place, and keeps all else" {
   var map = new_map()
@@ -40,7 +37,7 @@ test "renaming a key that nobody needs, or a key to itself, changes nothing" {
   expect map.holder("room") == a and "{map.add([], 0, "B").id}" == "#1"
 }
 
-test "the old name is then a key like any other" {
+test "after a rename, the old name is a key like any other" {
   var map = new_map()
   a = map.add(["room"], 1, "A").id
   _ = map.rename("room", "hall")

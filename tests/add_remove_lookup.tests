@@ -1,6 +1,5 @@
-import multikey { Blocker, Changes, Id, MultiKeyMap }
-
-fn new_map() -> MultiKeyMap<Text, Text> { MultiKeyMap.new() }
+import multikey { Changes, Id, MultiKeyMap }
+import ./support/text_map { blocker, new_map }
 
 test "any of an entry's keys finds it" {
   var map = new_map()
@@ -110,7 +109,7 @@ test "entries whose keys were held by turns still return in order" {
   }
 }
 
-test "so do entries whose crowd breaks up, after any number of turns" {
+test "entries whose crowd breaks up still return in order, after any number of turns" {
   var map = new_map()
   var holder = map.add(["hall"], 9, "visit").id
   talks = [5, 4, 3, 2, 1].map(priority => map.add(["hall", "a", "b"], priority, "talk").id)
@@ -199,8 +198,8 @@ test "a waiting entry learns of every stronger holder, and of no weaker one" {
   film = map.add(["projector"], 3, "film").id
   _ = map.add(["piano"], 1, "lesson")
   show = map.add(["piano", "projector", "stage", "room"], 2, "show").id
-  by_film = Blocker<Text> { key: "projector", holder: film }
-  by_exam = Blocker<Text> { key: "room", holder: exam }
+  by_film = blocker(film, "projector")
+  by_exam = blocker(exam, "room")
   expect map.blockers(show) == [by_film, by_exam]
 
   _ = map.remove(film)
@@ -210,7 +209,7 @@ test "a waiting entry learns of every stronger holder, and of no weaker one" {
 }
 
 test "entries that wait for the same keys keep their own order of keys and blockers" {
-  var map = MultiKeyMap<Text, Text>.new()
+  var map = new_map()
   a = map.add(["east"], 2, "A").id
   b = map.add(["west"], 2, "B").id
   c = map.add(["east", "west", "hall"], 1, "C").id
@@ -219,12 +218,12 @@ test "entries that wait for the same keys keep their own order of keys and block
   expect e.changes == Changes { activated: [e.id] }
   expect map.remove(a)?.changes == Changes {}
 
-  west = Blocker<Text> { key: "west", holder: b }
-  hall = Blocker<Text> { key: "hall", holder: e.id }
+  west = blocker(b, "west")
+  hall = blocker(e.id, "hall")
   expect map.blockers(c) == [west, hall] and map.blockers(d) == [hall, west]
   expect map.remove(b)?.changes == Changes {}
   expect map.remove(e.id)?.changes == Changes { activated: [c] }
 
   keys: List<Text> = ["hall", "west", "east"]
-  expect map.keys_of(d) == keys and map.blockers(d) == keys.map(key => Blocker { key, holder: c })
+  expect map.keys_of(d) == keys and map.blockers(d) == keys.map(key => blocker(c, key))
 }
