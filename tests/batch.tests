@@ -135,3 +135,68 @@ test "the last step to give an entry keys or a priority decides what it has" {
   expect map.keys_of(a) == ["lab", "room"] and map.priority_of(a) == 0
   expect map.blockers(a) == [blocker(b, "lab")]
 }
+
+test "a batch that removes an entry twice is refused, and the refusal says at which step" {
+  var map = new_map()
+  a = map.add(["room"], 1, "A").id
+  steps: List<Step<Text, Text>> = [:remove(a), :remove(a)]
+  var printed = List<Text>()
+  _ = map.preview(steps) catch refusal { printed.push("{refusal}") }
+  _ = map.apply(steps) catch refusal {
+    expect refusal.values.is_empty()
+    printed.push("{refusal}")
+  }
+
+  message = "the batch's step at index 1 names an entry that isn't in the map"
+  expect printed == [message, message] and map.holder("room") == a
+}
+
+test "an entry that a batch amends and then removes is reported as it was before the batch" {
+  var map = new_map()
+  a = map.add(["room"], 2, "A").id
+  b = map.add(["room"], 1, "B").id
+  c = map.add(["room"], 0, "C").id
+  steps: List<Step<Text, Text>> = [
+    :amend(b, none, 9),
+    :remove(b),
+    :amend(a, ["hall"], none),
+    :remove(a),
+  ]
+  expect map.preview(steps) == Preview { activated: [:existing(c)] }
+  expect map.apply(steps) == Applied<Text> {
+    ids: [],
+    removed: [Removal { value: "B", was_active: false }, Removal { value: "A", was_active: true }],
+    changes: Changes { activated: [c] },
+  }
+
+  expect map.holder("room") == c and map.holder("hall") is none
+}
+
+test "a step that gives no keys keeps an entry's, and one that gives an empty list drops them" {
+  var map = new_map()
+  a = map.add(["room"], 2, "A").id
+  b = map.add(["room", "desk"], 1, "B").id
+  gives_nothing: List<Step<Text, Text>> = [:amend(b, none, none)]
+  expect map.apply(gives_nothing).changes == Changes {} and map.keys_of(b) == ["room", "desk"]
+  expect map.apply([:amend(b, [], none)]).changes == Changes { activated: [b] }
+  expect map.holder("room") == a
+
+  _ = map.remove(b)
+  expect map.apply(gives_nothing) fails Refused { step: 0, values: [] }
+}
+
+test "a batch lists the rekeyed by the priorities that it leaves them" {
+  var map = new_map()
+  a = map.add(["east"], 3, "A").id
+  b = map.add(["west"], 2, "B").id
+  c = map.add(["hall"], 1, "C").id
+  d = map.add(["lab"], 0, "D").id
+  steps: List<Step<Text, Text>> = [
+    :amend(a, ["north"], 1),
+    :amend(b, ["south"], none),
+    :amend(d, ["hall"], 5),
+  ]
+  expect map.preview(steps) == Preview { displaced: [c], rekeyed: [d, b, a] }
+  expect map.apply(steps).changes == Changes { displaced: [c], rekeyed: [d, b, a] }
+  expect map.ids() == [d, b, a, c]
+}

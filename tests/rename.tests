@@ -1,4 +1,4 @@
-import multikey { Changes }
+import multikey { Changes, Preview }
 import ./support/text_map { blocker, new_map }
 
 test "an active entry holds a renamed key in the same place, and keeps all else" {
@@ -95,4 +95,54 @@ test "an entry that needed both names has the new one once, at the earlier place
   b = map.add(["hall", "desk", "room"], 0, "B").id
   expect map.rename("room", "hall") == Changes { rekeyed: [a] }
   expect map.keys_of(a) == ["hall", "desk"] and map.keys_of(b) == ["hall", "desk"]
+}
+
+test "a rename can give a waiting entry a new blocker, and renaming back doesn't part the keys" {
+  var map = new_map()
+  a = map.add(["projector"], 2, "A").id
+  b = map.add(["hall"], 2, "B").id
+  c = map.add(["room", "projector"], 1, "C").id
+  expect map.rename("room", "hall") == Changes {}
+  expect map.blockers(c) == [blocker(b, "hall"), blocker(a, "projector")]
+  expect map.remove(a)?.changes == Changes {}
+
+  expect map.rename("hall", "room") == Changes { rekeyed: [b] }
+  expect map.keys_of(c) == ["room", "projector"] and map.blockers(c) == [blocker(b, "room")]
+}
+
+test "entries in a crowd keep their own order of keys through a batch, a preview and a rename" {
+  var map = new_map()
+  var holder = map.add(["east"], 9, "P").id
+  a = map.add(["east", "west", "hall"], 1, "A").id
+  b = map.add(["hall", "west", "east"], 1, "B").id
+  c = map.add(["west", "hall", "east"], 1, "C").id
+  for (key, name) in [("west", "Q"), ("hall", "R"), ("east", "S")] {
+    next = map.add([key], 9, name)
+    expect next.changes == Changes { activated: [next.id] }
+    expect map.remove(holder)?.changes == Changes {}
+    holder = next.id
+  }
+
+  expect map.apply([:amend(b, none, 2)]).changes == Changes {}
+  expect map.preview([:remove(c)]) == Preview {}
+  expect map.rename("west", "lab") == Changes {}
+  expect map.keys_of(a) == ["east", "lab", "hall"]
+  expect map.keys_of(b) == ["hall", "lab", "east"]
+  expect map.keys_of(c) == ["lab", "hall", "east"]
+
+  expect map.remove(holder)?.changes == Changes { activated: [b] }
+  expect map.blockers(c) == [blocker(b, "lab"), blocker(b, "hall"), blocker(b, "east")]
+}
+
+test "a remove and a rename in a copy of a map leave the original alone" {
+  var original = new_map()
+  a = original.add(["room"], 2, "A").id
+  b = original.add(["room", "desk"], 1, "B").id
+  var copied = copy original
+  expect copied.remove(a)?.changes == Changes { activated: [b] }
+  expect copied.rename("desk", "lab") == Changes { rekeyed: [b] }
+
+  expect original.holder("room") == a and original.has(b) and not original.is_active(b)
+  expect original.keys_of(b) == ["room", "desk"]
+  expect "{original.add([], 0, "next").id}" == "#2" and "{copied.add([], 0, "next").id}" == "#2"
 }
