@@ -2,15 +2,13 @@
 //
 // Only the program's peak can be read, so each map is kept, and the next one adds to that peak.
 
-import multikey { Changes, MultiKeyMap, Preview, Step }
+import multikey { Changes, Preview }
 import random
 import unix { Process }
+import ./support/bookings { BookingStep, Bookings, check }
 
 const megabyte = 1_000_000
 const bytes_per_step = 1000
-
-type Bookings = MultiKeyMap<Int, ()>
-type BookingStep = Step<Int, ()>
 
 fn main() {
   amended_again_and_again()
@@ -77,8 +75,4 @@ fn amended_again_and_again() {
 fn peak_bytes() -> Int {
   :ok(_, _, peak) = Process.resource_usage() else panic("can't read the peak memory")
   peak
-}
-
-fn check(is_right: Bool) {
-  if not is_right { panic("wrong answer") }
 }

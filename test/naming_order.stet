@@ -2,8 +2,9 @@
 // named them. Each queue is timed with all of its entries naming the keys in one order, and then
 // with each naming them in an order of its own.
 
-import multikey { Changes, MultiKeyMap }
+import multikey { Changes }
 import random
+import ./support/bookings { Bookings, check }
 import ./support/timing { cpu_micros }
 
 const max_slowdown = 2
@@ -49,7 +50,7 @@ fn compare(queue: Queue) {
 
 // Returns the microseconds that the turns took, and panics as soon as they're over the limit.
 fn Queue.time(self, is_shuffled: Bool, limit: Int) -> Int {
-  var map = MultiKeyMap<Int, ()>.new(), rng = random.new(1)
+  var map = Bookings.new(), rng = random.new(1)
   var holders = List.filled_by(@held_count, key => map.add([key], 1, ()).id)
   var waiting = List.filled_by(@entry_count, number => {
     map.add(@keys_for(number, is_shuffled), -rng.below(@priority_count), ()).id
@@ -87,8 +88,4 @@ fn Queue.keys_for(self, number: Int, is_shuffled: Bool) -> List<Int> {
   keys.extend(List.filled_by(@own_key_count, at => @key_count + number * @own_key_count + at))
   if is_shuffled { rng.shuffle(edit keys) }
   keys
-}
-
-fn check(is_right: Bool) {
-  if not is_right { panic("wrong answer") }
 }

@@ -7,16 +7,14 @@
 //
 // To try another size, build this file and pass the number of entries.
 
-import multikey { Applied, Changes, Id, MultiKeyMap, Preview, Step }
+import multikey { Applied, Changes, Id, Preview }
 import random
+import ./support/bookings { BookingStep, Bookings }
 import ./support/timing { cpu_micros }
 
 const small_maps = 200
 const max_slowdown = 25
 const time_limit = 60s
-
-type Bookings = MultiKeyMap<Int, ()>
-type BookingStep = Step<Int, ()>
 
 // Stops a shape as soon as it's wrong or late.
 type Trial { name: Text, start: MonotonicTime }
@@ -49,7 +47,11 @@ fn main() {
     })
   }
 
-  run("the same, with keys of their own", size, held_by_turns_with_own_keys)
+  run(
+    "a crowd whose keys are held by turns, with keys of their own",
+    size,
+    held_by_turns_with_own_keys,
+  )
   run("seven keys that are held in a random order", size / 4, held_in_random_order)
   run("small groups that once waited for a room", size / 4, groups_with_rooms)
   for seed in 1..=12 {
@@ -84,13 +86,21 @@ fn main() {
   run("renames in an entry with many keys", size, renamed_in_wide_entry)
 }
 
+// Entry i needs keys i and i + 1, so every other one is active. Returns the first.
+fn add_chain(trial: Trial, edit map: Bookings, size: Int) -> Id {
+  ids = List.filled_by(size, key => {
+    added = map.add([key, key + 1], 0, ())
+    trial.check(added.changes.displaced.is_empty())
+    added.id
+  })
+
+  ids[0]
+}
+
 // Each entry shares a key with the next, so a new head flips every one of them.
 fn long_chain(trial: Trial, size: Int) {
   var map = Bookings.new()
-  for key in 0..size {
-    trial.check(map.add([key, key + 1], 0, ()).changes.displaced.is_empty())
-  }
-
+  _ = add_chain(trial, edit map, size)
   head = map.add([0], 1, ())
   trial.check(head.changes.displaced.size + head.changes.activated.size == size + 1)
   trial.check(map.remove(head.id)?.changes.activated == head.changes.displaced)
@@ -289,17 +299,10 @@ fn add_random(edit map: Bookings, edit rng: random.Rng, key_count: Int) -> Id {
   map.add(keys, rng.below(100), ()).id
 }
 
-// Entry i needs keys i and i + 1, so every other one is active. Returns the first.
-fn add_chain(edit map: Bookings, size: Int) -> Id {
-  head = map.add([0, 1], 0, ()).id
-  for key in 1..size { _ = map.add([key, key + 1], 0, ()) }
-  head
-}
-
 // A remove and an add would flip the whole chain twice.
 fn amended_head(trial: Trial, size: Int) {
   var map = Bookings.new()
-  head = add_chain(edit map, size)
+  head = add_chain(trial, edit map, size)
   for _ in 0..size / 4 {
     for priority in [1, 0] {
       trial.check(map.amend(head, priority: priority) == Changes {})
@@ -314,7 +317,7 @@ fn amended_head(trial: Trial, size: Int) {
 
 fn previewed_chain(trial: Trial, size: Int) {
   var map = Bookings.new()
-  head = add_chain(edit map, size)
+  head = add_chain(trial, edit map, size)
   for _ in 0..size / 4 {
     trial.check(preview_of(edit map, [:add([-1], 0, ())]) == Preview { activated: [:added(0)] })
 
@@ -358,7 +361,7 @@ fn large_batches(trial: Trial, size: Int) {
 // Made singly, each of these removes would flip all that's left of the chain.
 fn cleared_chain(trial: Trial, size: Int) {
   var map = Bookings.new()
-  _ = add_chain(edit map, size)
+  _ = add_chain(trial, edit map, size)
   ids = map.ids()
   removes = ids.map(id => BookingStep.remove(id))
   trial.check(preview_of(edit map, removes) == Preview {})
@@ -370,7 +373,7 @@ fn cleared_chain(trial: Trial, size: Int) {
 
 // Made singly, the remove would flip the whole chain, and the add would flip it back.
 fn replaced_head(trial: Trial, size: Int) {
-  var map = Bookings.new(), head = add_chain(edit map, size)
+  var map = Bookings.new(), head = add_chain(trial, edit map, size)
   _ = map.amend(head, priority: 1)
   for _ in 0..size / 20 {
     applied = apply(edit map, [:remove(head), :add([0, 1], 1, ())])
@@ -422,7 +425,7 @@ fn draw_detour(edit rng: random.Rng, id: Id, at: Int, size: Int) -> (BookingStep
 // A crowd waits for key -1. Any of them that got it, even for a moment, would flip the whole chain.
 fn renamed_ahead_of_a_chain(trial: Trial, size: Int) {
   var map = Bookings.new()
-  head = add_chain(edit map, size / 2)
+  head = add_chain(trial, edit map, size / 2)
   holder = map.add([-1], 2, ()).id
   for _ in 0..size / 2 { _ = map.add([-1, 0], 1, ()) }
   trial.check(map.rename(-1, -2) == Changes { rekeyed: [holder] })

@@ -34,6 +34,21 @@ release_and_check() {
   fi
 }
 
+# Any claim of the program's own, even an unrelated one, has its release prove the package's too.
+release_with_a_claim() {
+  cat >> src/main.stet <<'PROGRAM'
+
+fn minutes_in(hours: u8) -> Int {
+  claim result >= 0
+
+  Int(hours) * 60
+}
+PROGRAM
+  sed -i 's/^fn main() {$/&\n  Console.print("{minutes_in(2)}")  \/\/ 120/' src/main.stet
+  release_and_compare
+  grep -q 'Stet proved [0-9]* claims' out/main.report
+}
+
 echo "README.md's example"
 sed -n '/^```stet$/,/^```$/p' "$package/README.md" | grep -v '^```' > src/main.stet
 release_and_check
@@ -77,19 +92,8 @@ fn main() {
 PROGRAM
 release_and_check
 
-# Any claim of the program's own, even an unrelated one, has its release prove the package's too.
-echo "The same, with a claim of its own"
-cat >> src/main.stet <<'PROGRAM'
-
-fn minutes_in(hours: u8) -> Int {
-  claim result >= 0
-
-  Int(hours) * 60
-}
-PROGRAM
-sed -i 's/^fn main() {$/&\n  Console.print("{minutes_in(2)}")  \/\/ 120/' src/main.stet
-release_and_compare
-grep -q 'Stet proved [0-9]* claims' out/main.report
+echo "A program with types and a claim of its own"
+release_with_a_claim
 
 echo "A program with a claim of its own, that renames a record of a size"
 cat > src/main.stet <<'PROGRAM'
@@ -97,20 +101,14 @@ import local/multikey { MultiKeyMap }
 
 data RoomId { number: Size }
 
-fn minutes_in(hours: u8) -> Int {
-  claim result >= 0
-
-  Int(hours) * 60
-}
-
 fn main() {
   var bookings = MultiKeyMap<RoomId, Int>.new()
   (hall, lab) = (RoomId { number: 1 }, RoomId { number: 2 })
-  _ = bookings.add([hall], 1, minutes_in(2))
+  _ = bookings.add([hall], 1, 120)
   Console.print("{bookings.rename(hall, lab).rekeyed}")  // [#0]
 }
 PROGRAM
-release_and_compare
+release_with_a_claim
 
 echo "A program that has only one key so far"
 cat > src/main.stet <<'PROGRAM'
