@@ -11,6 +11,7 @@
 
 part arbiter_invariants, arbiter_plans
 
+import ./entry { Entry }
 import ./id { Id }
 import ./key_order { KeyOrder }
 import ./needs { Needs }
@@ -19,7 +20,7 @@ import ./rank_queue { RankQueue }
 import ./waiting_room { WaitingRoom }
 
 pub type Arbiter<K: Key + Copy + Owned> {
-  wanted: Map<Id, Needs<K>>,
+  entries: Map<Id, Entry<K>>,
   holders: Map<K, Rank>,
   waiting: WaitingRoom<K>,
   order: KeyOrder<K>,
@@ -58,7 +59,7 @@ type Chain<K: Key + Copy + Owned> {
 pub fn Arbiter.new() -> Arbiter<K> {
   claim result.is_settled() and every id: Id { not result.has(id) }
 
-  Arbiter { wanted: Map(), holders: Map(), waiting: WaitingRoom.new(), order: KeyOrder.new() }
+  Arbiter { entries: Map(), holders: Map(), waiting: WaitingRoom.new(), order: KeyOrder.new() }
 }
 
 pub fn Arbiter.holder(self, key: K) -> Rank? { try @holders.get(key) }
@@ -72,11 +73,11 @@ fn is_held_against<K: Key>(holders: Map<K, Rank>, key: K, rank: Rank) -> Bool {
   holders.get(key) is some(holder) and holder < rank
 }
 
-pub fn Arbiter.has(self, id: Id) -> Bool { @wanted.has(id) }
+pub fn Arbiter.has(self, id: Id) -> Bool { @entries.has(id) }
 
-pub fn Arbiter.keys_of(self, id: Id) -> [K]? { (try @wanted.get(id)).keys[..] }
+pub fn Arbiter.keys_of(self, id: Id) -> [K]? { (try @entries.get(id)).needs.keys[..] }
 
-pub fn Arbiter.priority_of(self, id: Id) -> Int? { @wanted.get(id)?.priority }
+pub fn Arbiter.priority_of(self, id: Id) -> Int? { @entries.get(id)?.needs.priority }
 
 pub fn Arbiter.rank_of(self, id: Id) -> Rank? { make_rank(try @priority_of(id), id) }
 
@@ -92,7 +93,7 @@ pub fn Arbiter.needing(self, key: K) -> List<Id> {
     result.has(id) == (@keys_of(id) is some(keys) and keys.has(key))
   }
 
-  @wanted.filter_map((id, needs) => if needs.keys.has(key) { id } else { none })
+  @entries.filter_map((id, entry) => if entry.needs.keys.has(key) { id } else { none })
 }
 
 // Whether an entry is active, and holds a different set of keys from these.
@@ -162,8 +163,8 @@ fn Arbiter.withdraw(edit self, id: Id, edit chain: Chain<K>) -> (Needs<K>?, Stan
   claim not @has(id) and every other: Id { other == id or @has_kept(old self, other) }
   claim identical(chain, Chain { ..old chain, loose_keys: chain.loose_keys })
 
-  var needs = @wanted.swap_remove(id) else return (none, :absent)
-  needs.drop_order(edit @order)
+  entry = @entries.swap_remove(id) else return (none, :absent)
+  needs = entry.into_needs(edit @order)
   if @waiting.leave(make_rank(needs.priority, id)) is some(key) {
     return (needs, :waiting_for(key))
   }
@@ -191,7 +192,7 @@ fn Arbiter.enter(
   rank = make_rank(needs.priority, id)
   was_active = standing is :active
   chain.latest = rank
-  @wanted[id] = needs
+  @entries[id] = Entry.new(needs)
   key = @blocked_key(rank, []) else return @activate(rank, edit chain, was_active)
   @waiting.join(rank, @choose_line(rank, key, standing))
   if was_active { chain.displaced.push(rank) }
@@ -208,12 +209,12 @@ fn Arbiter.choose_line(self, rank: Rank, blocked: K, standing: Standing<K>) -> K
   if @waiting.first(blocked) is none { return blocked }
   if standing is :waiting_for(key)
       and is_held_against(@holders, key, rank)
-      and @wanted[rank.id].keys.has(key) {
+      and @entries[rank.id].needs.keys.has(key) {
     return key
   }
 
   var chosen = blocked, first_at = @holders.position(blocked) else never
-  for key in @wanted[rank.id].keys {
+  for key in @entries[rank.id].needs.keys {
     // Whichever key is chosen, it blocks the entry.
     invariant @wants(rank, chosen) and @stronger_holder(chosen, rank) is not none
 
@@ -318,7 +319,7 @@ fn Arbiter.choose_crowd(
 ) -> (List<K>, K) {
   proved require @wants(rank, awaited) and every key in shared { @wants(rank, key) }
   proved require @wants(rank, blocked) and @stronger_holder(blocked, rank) is not none
-  claim identical(self, Arbiter { ..old self, wanted: @wanted, order: @order })
+  claim identical(self, Arbiter { ..old self, entries: @entries, order: @order })
   claim @has_same_entries(old self)
   claim every key in result.0 { @wants(rank, key) }
   claim result.0.has(result.1) and @stronger_holder(result.1, rank) is not none
@@ -326,7 +327,7 @@ fn Arbiter.choose_crowd(
   // Entries mustn't scatter just because they named their keys in different orders. Sorting the
   // keys any sooner would slow the many adds whose entries never wait in a crowd.
   var key = blocked
-  if shared.is_empty() and @wanted[rank.id].adopt_order(edit @order) {
+  if shared.is_empty() and @entries[rank.id].adopt_order(edit @order) {
     key = @blocked_key(rank, shared) else never
   }
 
@@ -340,10 +341,10 @@ fn Arbiter.choose_crowd(
 // last of a crowd always starts over, and any other leader does now and then.
 fn Arbiter.should_start_over(edit self, rank: Rank, shared: List<K>, key: K) -> Bool {
   proved require @has_rank(rank)
-  claim identical(self, Arbiter { ..old self, wanted: @wanted }) and @has_same_entries(old self)
+  claim identical(self, Arbiter { ..old self, entries: @entries }) and @has_same_entries(old self)
 
   @waiting.leader_of(shared) is none
-    or (shared.has(key) and @wanted[rank.id].count_move(shared.size))
+    or (shared.has(key) and @entries[rank.id].count_move(shared.size))
 }
 
 fn Arbiter.wait_in_crowd(edit self, rank: Rank, shared: List<K>, key: K, edit chain: Chain<K>) {
@@ -353,7 +354,7 @@ fn Arbiter.wait_in_crowd(edit self, rank: Rank, shared: List<K>, key: K, edit ch
   proved require every other in shared { @wants(rank, other) }
   proved require shared.has(key) and @stronger_holder(key, rank) is not none
   claim @is_mid_chain(chain) and @is_decided(chain, rank)
-  claim identical(@wanted, old @wanted)
+  claim identical(@entries, old @entries)
   claim identical(chain, Chain { ..old chain, loose_keys: chain.loose_keys })
 
   // If the crowd leaves a line that it was called from, whoever is now first there needs a turn.
@@ -363,7 +364,7 @@ fn Arbiter.wait_in_crowd(edit self, rank: Rank, shared: List<K>, key: K, edit ch
 // Returns one of an entry's keys that a stronger entry holds, and one of `preferred` if it can.
 fn Arbiter.blocked_key(edit self, rank: Rank, preferred: [K]) -> K? {
   proved require @has_rank(rank) and every key in preferred { @wants(rank, key) }
-  claim identical(self, Arbiter { ..old self, wanted: @wanted }) and @has_same_entries(old self)
+  claim identical(self, Arbiter { ..old self, entries: @entries }) and @has_same_entries(old self)
   claim match result {
     some(key) => @wants(rank, key) and @stronger_holder(key, rank) is not none
     none => every key: K {
@@ -372,7 +373,7 @@ fn Arbiter.blocked_key(edit self, rank: Rank, preferred: [K]) -> K? {
   }
 
   if preferred.first_where(key => is_held_against(@holders, key, rank)) is some(key) { return key }
-  @wanted[rank.id].find_next(key => is_held_against(@holders, key, rank))
+  @entries[rank.id].find_key(key => is_held_against(@holders, key, rank))
 }
 
 // Gives an entry all of its keys, and displaces their weaker holders.
@@ -388,14 +389,14 @@ fn Arbiter.activate(edit self, rank: Rank, edit chain: Chain<K>, was_active: Boo
   claim @has_same_entries(old self)
   claim chain.latest == rank and chain.has_same_start(old chain)
 
-  for at in 0..@wanted[rank.id].keys.size {
+  for at in 0..@entries[rank.id].needs.keys.size {
     invariant @is_mid_chain(chain) and @is_undecided(chain)
-    invariant identical(@wanted, old @wanted)
+    invariant identical(@entries, old @entries)
     invariant chain.latest == rank and chain.has_same_start(old chain)
-    invariant every other in @wanted[rank.id].keys { @stronger_holder(other, rank) is none }
-    invariant every taken in @wanted[rank.id].keys[..at] { @holder(taken) == rank }
+    invariant every other in @entries[rank.id].needs.keys { @stronger_holder(other, rank) is none }
+    invariant every taken in @entries[rank.id].needs.keys[..at] { @holder(taken) == rank }
 
-    @take_key(rank, @wanted[rank.id].keys[at], edit chain)
+    @take_key(rank, @entries[rank.id].needs.keys[at], edit chain)
   }
 
   if not was_active { chain.activated.push(rank) }
@@ -405,7 +406,7 @@ fn Arbiter.take_key(edit self, rank: Rank, key: K, edit chain: Chain<K>) {
   proved require rank == chain.latest and @is_mid_chain(chain) and @is_undecided(chain)
   proved require @wants(rank, key) and @stronger_holder(key, rank) is none
   claim @is_mid_chain(chain) and @is_undecided(chain)
-  claim @holder(key) == rank and identical(@wanted, old @wanted)
+  claim @holder(key) == rank and identical(@entries, old @entries)
   claim every other: K {
     other == key
       or @holder(other) == (old self).holder(other)
@@ -415,7 +416,7 @@ fn Arbiter.take_key(edit self, rank: Rank, key: K, edit chain: Chain<K>) {
   claim chain.latest == rank and chain.has_same_start(old chain)
 
   if @holder(key) is some(weaker) and rank < weaker {
-    release(edit @holders, @wanted[weaker.id].keys, @waiting, edit chain.loose_keys)
+    release(edit @holders, @entries[weaker.id].needs.keys, @waiting, edit chain.loose_keys)
     @waiting.join(weaker, key)
     chain.displaced.push(weaker)
   }

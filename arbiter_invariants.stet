@@ -8,7 +8,7 @@ part of arbiter
 spec fn Arbiter.has_rank(self, rank: Rank) -> Bool { @priority_of(rank.id) == rank.priority() }
 
 pub spec fn Arbiter.wants(self, rank: Rank, key: K) -> Bool {
-  @has_rank(rank) and @wanted.get(rank.id) is some(needs) and needs.keys.has(key)
+  @has_rank(rank) and @entries.get(rank.id) is some(entry) and entry.needs.keys.has(key)
 }
 
 // Whether both entries are here, and the first is the stronger.

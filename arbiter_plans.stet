@@ -88,16 +88,18 @@ fn exchange<K: Key + Copy + Owned>(
   take revision: Revision<K>?,
 ) -> (Needs<K>?, Revision<K>?) {
   Revision { keys, priority } = take revision else return (none, restoring(previous))
-  if take keys is some(given) { return (Needs.new(given, priority), restoring(previous)) }
+  if take keys is some(given) {
+    return (Needs { keys: given, priority }, restoring(previous))
+  }
 
   kept = take previous else return (none, none)
   back = Revision<K> { keys: none, priority: kept.priority }
-  (Needs.new(kept.into_keys(), priority), back)
+  (Needs { keys: take kept.keys, priority }, back)
 }
 
 fn restoring<K: Key + Copy + Owned>(take previous: Needs<K>?) -> Revision<K>? {
   needs = try take previous
-  Revision { priority: needs.priority, keys: needs.into_keys() }
+  Revision { priority: needs.priority, keys: take needs.keys }
 }
 
 // Puts in each entry when the chain gets to it.

@@ -63,7 +63,7 @@ pub fn MultiKeyMap.add(edit self, keys: [K], priority: Int, take value: V) -> Ad
   id = entry_id.make_id(@next_serial)
   @next_serial += 1
   @values[id] = value
-  Added { id, changes: @arbiter.put(id, Needs.new(without_repeats(keys), priority)) }
+  Added { id, changes: @arbiter.put(id, Needs { keys: without_repeats(keys), priority }) }
 }
 
 fn without_repeats<K: Key + Copy>(keys: [K]) -> List<K> {
@@ -112,7 +112,7 @@ pub fn MultiKeyMap.amend(edit self, id: Id, keys: [K]? = none, priority: Int? = 
   old_keys = try @keys_of(id)
   old_priority = try @priority_of(id)
   new_keys = if keys is some(named) { without_repeats(named) } else { copy old_keys }
-  @arbiter.put(id, Needs.new(new_keys, priority else old_priority))
+  @arbiter.put(id, Needs { keys: new_keys, priority: priority else old_priority })
 }
 
 // Whether an entry is in the map, active or waiting.
