@@ -8,8 +8,11 @@
 // A decision can only affect weaker entries. So a chain decides its entries strongest first, and
 // never has to undo a decision. An amended entry gives up its keys, and is decided again when the
 // chain gets to its new rank, so nobody weaker can take them in between.
+//
+// Where an entry waits makes no difference to any answer, as long as it's for a key that blocks it.
+// So that choice is left to the `guess_` methods of arbiter_guesses.stet, which affect only speed.
 
-part arbiter_invariants, arbiter_plans
+part arbiter_guesses, arbiter_invariants, arbiter_plans
 
 import ./entry { Entry }
 import ./id { Id }
@@ -23,6 +26,7 @@ pub type Arbiter<K: Key + Copy + Owned> {
   entries: Map<Id, Entry<K>>,
   holders: Map<K, Rank>,
   waiting: WaitingRoom<K>,
+  // Only the guesses go by this.
   order: KeyOrder<K>,
 }
 
@@ -193,39 +197,9 @@ fn Arbiter.enter(
   was_active = standing is :active
   chain.latest = rank
   @entries[id] = Entry.new(needs)
-  key = @blocked_key(rank, []) else return @activate(rank, edit chain, was_active)
-  @waiting.join(rank, @choose_line(rank, key, standing))
+  key = @blocked_key(rank) else return @activate(rank, edit chain, was_active)
+  @waiting.join(rank, @guess_line(rank, key, standing))
   if was_active { chain.displaced.push(rank) }
-}
-
-// Returns the key that an entering entry should wait for, given one that's held against it. Entries
-// that need the same keys have to start in the same line, whichever they named first, or they'd be
-// called at different times and form different crowds. So each takes the first in `holders`.
-fn Arbiter.choose_line(self, rank: Rank, blocked: K, standing: Standing<K>) -> K {
-  proved require @wants(rank, blocked) and @stronger_holder(blocked, rank) is not none
-  claim @wants(rank, result) and @stronger_holder(result, rank) is not none
-
-  // An entry needn't look up all of its keys if it waits alone, or can go back to its old line.
-  if @waiting.first(blocked) is none { return blocked }
-  if standing is :waiting_for(key)
-      and is_held_against(@holders, key, rank)
-      and @entries[rank.id].needs.keys.has(key) {
-    return key
-  }
-
-  var chosen = blocked, first_at = @holders.position(blocked) else never
-  for key in @entries[rank.id].needs.keys {
-    // Whichever key is chosen, it blocks the entry.
-    invariant @wants(rank, chosen) and @stronger_holder(chosen, rank) is not none
-
-    if @holders.position(key) is some(at)
-        and at < first_at
-        and is_held_against(@holders, key, rank) {
-      (chosen, first_at) = (key, at)
-    }
-  }
-
-  chosen
 }
 
 // Decides each entry that the chain reaches, strongest first, or just those that outrank `until`.
@@ -278,10 +252,7 @@ fn Arbiter.call_lines(self, edit chain: Chain<K>) {
   chain.loose_keys.clear()
 }
 
-// Gives an entry that's been called all of its keys, or has it wait in a crowd.
-//
-// The crowd's shared keys are the ones that have turned the entry away. So entries that keep being
-// turned away by the same keys end up together, and only the strongest of them is tried.
+// Gives an entry that's been called all of its keys, or has it wait again.
 fn Arbiter.retry(edit self, rank: Rank, edit chain: Chain<K>) {
   proved require @is_mid_chain(chain) and @is_decided(chain, chain.latest)
   proved require chain.loose_keys.is_empty() and chain.called.first() == rank
@@ -299,52 +270,12 @@ fn Arbiter.retry(edit self, rank: Rank, edit chain: Chain<K>) {
 
   // If this entry doesn't take the key that it was waiting for, the next in line has a turn.
   chain.loose_keys.push(awaited)
-  key = @blocked_key(rank, shared) else return @activate(rank, edit chain)
-
-  // A crowd takes time to set up, which is wasted if there's nobody left to follow this entry.
-  if @waiting.first(awaited) is none { return @waiting.join(rank, key) }
-
-  (next_shared, next_key) = @choose_crowd(rank, shared, awaited, key)
-  @wait_in_crowd(rank, next_shared, next_key, edit chain)
-}
-
-// Returns the shared keys of the crowd that an entry should wait in, and one that's held against
-// it. It has been called from the line for `awaited`, and turned away by `blocked`.
-fn Arbiter.choose_crowd(
-  edit self,
-  rank: Rank,
-  take shared: List<K>,
-  awaited: K,
-  blocked: K,
-) -> (List<K>, K) {
-  proved require @wants(rank, awaited) and every key in shared { @wants(rank, key) }
-  proved require @wants(rank, blocked) and @stronger_holder(blocked, rank) is not none
-  claim identical(self, Arbiter { ..old self, entries: @entries, order: @order })
-  claim @has_same_entries(old self)
-  claim every key in result.0 { @wants(rank, key) }
-  claim result.0.has(result.1) and @stronger_holder(result.1, rank) is not none
-
-  // Entries mustn't scatter just because they named their keys in different orders. Sorting the
-  // keys any sooner would slow the many adds whose entries never wait in a crowd.
-  var key = blocked
-  if shared.is_empty() and @entries[rank.id].adopt_order(edit @order) {
-    key = @blocked_key(rank, shared) else never
+  blocked = @guess_blocked_key(rank, shared) else @blocked_key(rank)
+  key = blocked else return @activate(rank, edit chain)
+  match @guess_crowd(rank, shared, awaited, key) {
+    some(crowd) => @wait_in_crowd(rank, crowd.shared, crowd.key, edit chain)
+    none => @waiting.join(rank, key)
   }
-
-  if @should_start_over(rank, shared, key) { shared = [awaited] }
-  @order.insert(edit shared, key)
-  (shared, key)
-}
-
-// Whether an entry that `key` has turned away should forget the keys of the crowd that it has just
-// led. One of those may no longer matter, and would keep it out of a larger crowd for good. So the
-// last of a crowd always starts over, and any other leader does now and then.
-fn Arbiter.should_start_over(edit self, rank: Rank, shared: List<K>, key: K) -> Bool {
-  proved require @has_rank(rank)
-  claim identical(self, Arbiter { ..old self, entries: @entries }) and @has_same_entries(old self)
-
-  @waiting.leader_of(shared) is none
-    or (shared.has(key) and @entries[rank.id].count_move(shared.size))
 }
 
 fn Arbiter.wait_in_crowd(edit self, rank: Rank, shared: List<K>, key: K, edit chain: Chain<K>) {
@@ -361,9 +292,9 @@ fn Arbiter.wait_in_crowd(edit self, rank: Rank, shared: List<K>, key: K, edit ch
   if @waiting.join_crowd(rank, shared, key) is some(left) { chain.loose_keys.push(left) }
 }
 
-// Returns one of an entry's keys that a stronger entry holds, and one of `preferred` if it can.
-fn Arbiter.blocked_key(edit self, rank: Rank, preferred: [K]) -> K? {
-  proved require @has_rank(rank) and every key in preferred { @wants(rank, key) }
+// Returns one of an entry's keys that a stronger entry holds, or none if nothing blocks it.
+fn Arbiter.blocked_key(edit self, rank: Rank) -> K? {
+  proved require @has_rank(rank)
   claim identical(self, Arbiter { ..old self, entries: @entries }) and @has_same_entries(old self)
   claim match result {
     some(key) => @wants(rank, key) and @stronger_holder(key, rank) is not none
@@ -372,7 +303,6 @@ fn Arbiter.blocked_key(edit self, rank: Rank, preferred: [K]) -> K? {
     }
   }
 
-  if preferred.first_where(key => is_held_against(@holders, key, rank)) is some(key) { return key }
   @entries[rank.id].find_key(key => is_held_against(@holders, key, rank))
 }
 

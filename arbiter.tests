@@ -1,16 +1,28 @@
 import ./id { make_id }
 
-test "a key's number is forgotten when no entry that has waited in a crowd needs it" {
-  var arbiter = Arbiter<Text>.new()
-  _ = arbiter.put(make_id(0), Needs<Text> { keys: ["room"], priority: 1 })
-  _ = arbiter.put(make_id(1), Needs<Text> { keys: ["room", "projector"], priority: 0 })
-  _ = arbiter.put(make_id(2), Needs<Text> { keys: ["piano", "projector", "room"], priority: 0 })
-  _ = arbiter.put(make_id(3), Needs<Text> { keys: ["room", "projector"], priority: 0 })
-  _ = arbiter.put(make_id(0), Needs<Text> { keys: ["projector"], priority: 1 })
-  expect arbiter.order.size() == 3
+fn needs(keys: [Text], priority: Int) -> Needs<Text> { Needs { keys, priority } }
 
-  _ = arbiter.put(make_id(2), each(none, some(Needs<Text> { keys: ["hall"], priority: 0 })))
+fn Arbiter.crowd_of(self, id: Id) -> List<K>? { @waiting.shared_keys(try @rank_of(id)) }
+
+test "a key's number is forgotten when no entry that has waited in a crowd needs it" {
+  (exam, talk, show, film) = (make_id(0), make_id(1), make_id(2), make_id(3))
+  var arbiter = Arbiter<Text>.new()
+  _ = arbiter.put(exam, needs(["room"], 1))
+  _ = arbiter.put(talk, needs(["room", "projector"], 0))
+  _ = arbiter.put(show, needs(["piano", "projector", "room"], 0))
+  _ = arbiter.put(film, needs(["room", "projector"], 0))
+  expect arbiter.order.size() == 0
+
+  // The exam trades the room for the projector. So the others are called from the room's line, and
+  // each is turned away. The talk and the show have someone behind them, so they form a crowd, and
+  // their three keys get numbers. The film is the last in line, and goes on waiting alone.
+  _ = arbiter.put(exam, needs(["projector"], 1))
+  for id in [talk, show] { expect arbiter.crowd_of(id) == ["room", "projector"] }
+  expect arbiter.crowd_of(film) is none and arbiter.order.size() == 3
+
+  // Only the show needed the piano. The film's keys don't count, as it has never been in a crowd.
+  _ = arbiter.put(show, each(none, some(needs(["hall"], 0))))
   expect arbiter.order.size() == 2
-  _ = arbiter.put(make_id(1), none)
+  _ = arbiter.put(talk, none)
   expect arbiter.order.size() == 0
 }

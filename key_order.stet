@@ -4,7 +4,7 @@
 //
 // A user's keys needn't have an order of their own. So each gets a number when an entry that needs
 // it is added here, and keeps that until the last such entry is removed. No answer depends on the
-// order, only the speed.
+// order, only the speed. arbiter_guesses.stet says why it isn't used for an entry's first line.
 
 pub type KeyOrder<K: Key + Copy + Owned> { places: Map<K, Place>, next_number: Int }
 

@@ -180,9 +180,12 @@ fn held_in_random_order(trial: Trial, size: Int) {
   }
 }
 
-// Holds keys `first..end`, and returns their holders with the first one's last. While those leave
-// in that order, these keys stay ahead of any that are taken later, so new entries wait for them
-// first.
+// Holds keys `first..end`, so that new entries wait for one of these before any that's taken later.
+// Returns their holders, which have to be removed from the end of the list.
+//
+// This relies on `guess_line` in arbiter_guesses.stet, which goes by a key's position in `holders`.
+// These keys get the first positions there. When the last of them is freed, a later key moves into
+// its place, and so stays behind the rest.
 fn hold_first(edit map: Bookings, first: Int, end: Int) -> List<Id> {
   List.filled_by(end - first, at => map.add([end - 1 - at], 1, ()).id)
 }
