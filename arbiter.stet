@@ -20,6 +20,7 @@ import ./key_order { KeyOrder }
 import ./needs { Needs }
 import ./rank { Rank, is_ranked, make_rank, top_rank }
 import ./rank_queue { RankQueue }
+import ./revision { Plan, Revision }
 import ./waiting_room { WaitingRoom }
 
 pub type Arbiter<K: Key + Copy + Owned> {
@@ -44,10 +45,18 @@ pub data Changes {
 // Where an entry was before a chain took it out.
 type Standing<K: Key + Copy + Owned> = absent | active | waiting_for(K)
 
+// An entry that has been taken out or is new, and that the chain has yet to put in.
+data Arrival<K: Key + Copy + Owned> { needs: Needs<K>, standing: Standing<K> }
+
+// What a revision leaves to be put in, if anything, and the revision that would undo it.
+data Withdrawal<K: Key + Copy + Owned> { arrival: Arrival<K>?, undo: Revision<K> }
+
 // One chain of displacements and returns: what it has done, and what's left to do.
 type Chain<K: Key + Copy + Owned> {
   displaced: List<Rank> = [],
   activated: List<Rank> = [],
+  // Subjects that were active and have been given keys, so that they may turn out to be rekeyed.
+  given_keys: List<Id> = [],
   // Keys that may be free, and whose first in line hasn't been called yet.
   loose_keys: List<K> = [],
   // Entries that have been called, and are waiting to be decided.
@@ -100,14 +109,6 @@ pub fn Arbiter.needing(self, key: K) -> List<Id> {
   @entries.filter_map((id, entry) => if entry.needs.keys.has(key) { id } else { none })
 }
 
-// Whether an entry is active, and holds a different set of keys from these.
-pub fn Arbiter.holds_other_than(self, id: Id, keys: [K]) -> Bool {
-  claim result == (@is_active(id) and @keys_of(id) is some(held) and not is_same_set(held, keys))
-
-  held = @keys_of(id) else return false
-  @is_active(id) and held != keys and Set.of(held) != Set.of(keys)
-}
-
 // Lists those of the given entries that are here, strongest first.
 internal fn Arbiter.ranked(self, ids: [Id]) -> List<Id> {
   proved require ids.all_distinct(id => id)
@@ -128,53 +129,95 @@ fn Arbiter.ids_of(self, ranks: [Rank]) -> List<Id> {
   ranks.map(rank => rank.id)
 }
 
-// Gives an entry new needs. None means that it isn't here, so this adds, amends and removes. It's
-// `revise` for just one entry, without the cost of a plan.
-internal fn Arbiter.put(edit self, id: Id, take needs: Needs<K>?) -> Changes {
+// Adds, amends or removes one entry. It's `revise` without the cost of a plan.
+internal fn Arbiter.revise_one(edit self, id: Id, take revision: Revision<K>) -> Changes {
   proved require @is_settled()
   claim @is_settled() and @differs_by(old self, result)
-  claim @has_needs(id, old needs)
+  claim @is_revised(old self, id, old revision)
   claim every other: Id { other == id or @has_kept(old self, other) }
 
   var chain = @start_chain(proof_only([id]))
-  (previous, standing) = @withdraw(id, edit chain)
-  if take needs is some(next) {
-    @follow(edit chain, until: make_rank(next.priority, id))
-    @enter(id, next, standing, edit chain)
-  }
-
-  @follow(edit chain)
-  var changes = @report(chain)
-  if standing is :active and previous is some(held) and @holds_other_than(id, held.keys) {
-    changes.rekeyed.push(id)
-  }
-
-  changes
+  Withdrawal { arrival, undo } = @withdraw(id, revision, edit chain)
+  if take arrival is some(entering) { @put_in(id, entering, edit chain) }
+  @finish(chain, _ => undo.keys())
 }
 
 fn Arbiter.start_chain(self, subjects: ProofOnly<List<Id>>) -> Chain<K> {
   proved require @is_settled()
   claim @is_withdrawing(result) and identical(result.before, self) and result.subjects == subjects
+  claim result.given_keys.is_empty()
 
   Chain { before: proof_only(self), subjects }
 }
 
-// Takes an entry out, if it's here. Returns its needs, and where it was.
-fn Arbiter.withdraw(edit self, id: Id, edit chain: Chain<K>) -> (Needs<K>?, Standing<K>) {
+// Takes an entry out, if it's here, and revises its needs.
+fn Arbiter.withdraw(
+  edit self,
+  id: Id,
+  take revision: Revision<K>,
+  edit chain: Chain<K>,
+) -> Withdrawal<K> {
   proved require @is_withdrawing(chain) and @has_kept(chain.before, id)
   claim @is_withdrawing(chain)
-  claim (old self).has_needs(id, result.0) and (result.1 is :active) == chain.before.is_active(id)
+  claim not @has(id) and every other: Id { other == id or @has_kept(old self, other) }
+  claim chain.before.is_withdrawal(id, old revision, result.arrival, result.undo)
+  claim identical(chain, Chain {
+    ..old chain,
+    loose_keys: chain.loose_keys,
+    given_keys: chain.given_keys,
+  })
+
+  claim chain.given_keys
+    == old chain.given_keys + if chain.before.may_rekey(id, old revision) { [id] } else { [] }
+
+  Arrival { needs, standing } = @take_out(id, edit chain) else {
+    :set(given) = take revision else return Withdrawal { arrival: none, undo: :remove }
+    return Withdrawal { arrival: Arrival { needs: given, standing: :absent }, undo: :remove }
+  }
+
+  match take revision {
+    :set(given) => {
+      if standing is :active { chain.given_keys.push(id) }
+      Withdrawal { arrival: Arrival { needs: given, standing }, undo: :set(needs) }
+    }
+    :keep_keys(priority) => {
+      undo = Revision<K>.keep_keys(needs.priority)
+      Withdrawal {
+        arrival: Arrival { needs: Needs { keys: take needs.keys, priority }, standing },
+        undo,
+      }
+    }
+    :remove => Withdrawal { arrival: none, undo: :set(needs) }
+  }
+}
+
+// Takes an entry out, and frees any keys that it holds. Returns none if it isn't here.
+fn Arbiter.take_out(edit self, id: Id, edit chain: Chain<K>) -> Arrival<K>? {
+  proved require @is_withdrawing(chain) and @has_kept(chain.before, id)
+  claim @is_withdrawing(chain)
+  claim match result {
+    some(taken) => (old self).has_needs(id, taken.needs) and chain.before.stood(id, taken.standing)
+    none => not (old self).has(id)
+  }
+
   claim not @has(id) and every other: Id { other == id or @has_kept(old self, other) }
   claim identical(chain, Chain { ..old chain, loose_keys: chain.loose_keys })
 
-  entry = @entries.swap_remove(id) else return (none, :absent)
+  entry = try @entries.swap_remove(id)
   needs = entry.into_needs(edit @order)
   if @waiting.leave(make_rank(needs.priority, id)) is some(key) {
-    return (needs, :waiting_for(key))
+    return Arrival { needs, standing: :waiting_for(key) }
   }
 
   release(edit @holders, needs.keys, @waiting, edit chain.loose_keys)
-  (needs, :active)
+  Arrival { needs, standing: :active }
+}
+
+// Follows the chain as far as an entry's new rank, and has it enter there.
+inline fn Arbiter.put_in(edit self, id: Id, take arrival: Arrival<K>, edit chain: Chain<K>) {
+  Arrival { needs, standing } = take arrival
+  @follow(edit chain, until: make_rank(needs.priority, id))
+  @enter(id, needs, standing, edit chain)
 }
 
 // Puts an entry in and decides it, once the chain has decided all that outrank it.
@@ -185,9 +228,7 @@ fn Arbiter.enter(
   standing: Standing<K>,
   edit chain: Chain<K>,
 ) {
-  proved require chain.subjects.has(id)
-    and not @has(id)
-    and (standing is :active) == chain.before.is_active(id)
+  proved require chain.subjects.has(id) and not @has(id) and chain.before.stood(id, standing)
   proved require @has_followed(chain, make_rank(needs.priority, id))
   claim @is_mid_chain(chain) and @is_decided(chain, chain.latest)
   claim @has_needs(id, old needs) and every other: Id { other == id or @has_kept(old self, other) }
@@ -198,8 +239,7 @@ fn Arbiter.enter(
   chain.latest = rank
   @entries[id] = Entry.new(needs)
   key = @blocked_key(rank) else return @activate(rank, edit chain, was_active)
-  @waiting.join(rank, @guess_line(rank, key, standing))
-  if was_active { chain.displaced.push(rank) }
+  @wait_alone(rank, @guess_line(rank, key, standing), edit chain, was_active)
 }
 
 // Decides each entry that the chain reaches, strongest first, or just those that outrank `until`.
@@ -227,13 +267,37 @@ fn Arbiter.follow(edit self, edit chain: Chain<K>, until: Rank? = none) {
   }
 }
 
-// Lists the entries that a finished chain has displaced and activated.
-fn Arbiter.report(self, take chain: Chain<K>) -> Changes {
-  proved require @has_followed(chain, none)
-  claim @is_settled() and @has_switched((old chain).before, result) and result.rekeyed.is_empty()
+// Follows a chain to its end, once all of its subjects are in, and reports what it has changed.
+// `earlier_keys` returns what an entry needed before it was given keys. The undo has those, so the
+// chain doesn't keep a copy.
+fn Arbiter.finish(edit self, take chain: Chain<K>, earlier_keys: fn(Id) -> [K]?) -> Changes {
+  proved require @is_mid_chain(chain) and @is_decided(chain, chain.latest)
+  proved require chain.given_keys.all_distinct(id => id)
+  claim @is_settled() and @has_same_entries(old self)
 
+  // This condition isn't required, so that a user's release can prove the claim above without it.
+  claim if (every id: Id {
+    (old self).can_tell_if_rekeyed(old chain, id, earlier_keys(id))
+  }) {
+    @differs_by((old chain).before, result)
+  }
+
+  @follow(edit chain)
   chain.displaced.sort()
-  Changes { displaced: @ids_of(chain.displaced), activated: @ids_of(chain.activated) }
+  var rekeyed = take chain.given_keys
+  rekeyed.retain(id => earlier_keys(id) is some(keys) and @holds_other_than(id, keys))
+
+  // A single call rekeys one entry at most, and shouldn't pay for a sort.
+  if rekeyed.size > 1 { rekeyed = @ranked(rekeyed) }
+  Changes { displaced: @ids_of(chain.displaced), activated: @ids_of(chain.activated), rekeyed }
+}
+
+// Whether an entry is active, and holds a different set of keys from these.
+fn Arbiter.holds_other_than(self, id: Id, keys: [K]) -> Bool {
+  claim result == (@is_active(id) and @keys_of(id) is some(held) and not is_same_set(held, keys))
+
+  held = @keys_of(id) else return false
+  @is_active(id) and held != keys and Set.of(held) != Set.of(keys)
 }
 
 // Calls the first in line for each loose key that's still free.
@@ -263,25 +327,55 @@ fn Arbiter.retry(edit self, rank: Rank, edit chain: Chain<K>) {
   claim @has_same_entries(old self)
   claim chain.latest == rank and chain.has_same_start(old chain)
 
+  shared = @waiting.shared_keys(rank) else []
+  awaited = @leave_line(rank, edit chain)
+  blocked = @guess_blocked_key(rank, shared) else @blocked_key(rank)
+  key = blocked else return @activate(rank, edit chain)
+  crowd = @guess_crowd(rank, shared, awaited, key) else return @wait_alone(rank, key, edit chain)
+  @wait_in_crowd(rank, take crowd.shared, crowd.key, edit chain)
+}
+
+// Moves the chain on to an entry that's been called, and returns the key that it was waiting for.
+fn Arbiter.leave_line(edit self, rank: Rank, edit chain: Chain<K>) -> K {
+  proved require @is_mid_chain(chain) and @is_decided(chain, chain.latest)
+  proved require chain.loose_keys.is_empty() and chain.called.first() == rank
+  claim @is_deciding(chain, rank) and not chain.before.is_active(rank.id) and @wants(rank, result)
+  claim identical(@entries, old @entries) and chain.has_same_start(old chain)
+
   chain.called.remove(rank)
   chain.latest = rank
-  shared = @waiting.shared_keys(rank) else []
   awaited = @waiting.leave(rank) else never
 
   // If this entry doesn't take the key that it was waiting for, the next in line has a turn.
   chain.loose_keys.push(awaited)
-  blocked = @guess_blocked_key(rank, shared) else @blocked_key(rank)
-  key = blocked else return @activate(rank, edit chain)
-  match @guess_crowd(rank, shared, awaited, key) {
-    some(crowd) => @wait_in_crowd(rank, crowd.shared, crowd.key, edit chain)
-    none => @waiting.join(rank, key)
-  }
+  awaited
 }
 
-fn Arbiter.wait_in_crowd(edit self, rank: Rank, shared: List<K>, key: K, edit chain: Chain<K>) {
-  proved require rank == chain.latest and @is_mid_chain(chain) and @is_undecided(chain)
-  proved require not chain.before.is_active(rank.id)
-  proved require every other: K { @holder(other) != rank }
+fn Arbiter.wait_alone(
+  edit self,
+  rank: Rank,
+  key: K,
+  edit chain: Chain<K>,
+  was_active: Bool = false,
+) {
+  proved require @is_deciding(chain, rank) and was_active == chain.before.is_active(rank.id)
+  proved require @wants(rank, key) and @stronger_holder(key, rank) is not none
+  claim @is_mid_chain(chain) and @is_decided(chain, rank)
+  claim identical(@entries, old @entries)
+  claim identical(chain, Chain { ..old chain, displaced: chain.displaced })
+
+  @waiting.join(rank, key)
+  if was_active { chain.displaced.push(rank) }
+}
+
+fn Arbiter.wait_in_crowd(
+  edit self,
+  rank: Rank,
+  take shared: List<K>,
+  key: K,
+  edit chain: Chain<K>,
+) {
+  proved require @is_deciding(chain, rank) and not chain.before.is_active(rank.id)
   proved require every other in shared { @wants(rank, other) }
   proved require shared.has(key) and @stronger_holder(key, rank) is not none
   claim @is_mid_chain(chain) and @is_decided(chain, rank)
@@ -295,7 +389,7 @@ fn Arbiter.wait_in_crowd(edit self, rank: Rank, shared: List<K>, key: K, edit ch
 // Returns one of an entry's keys that a stronger entry holds, or none if nothing blocks it.
 fn Arbiter.blocked_key(edit self, rank: Rank) -> K? {
   proved require @has_rank(rank)
-  claim identical(self, Arbiter { ..old self, entries: @entries }) and @has_same_entries(old self)
+  claim @differs_only_in_hints(old self)
   claim match result {
     some(key) => @wants(rank, key) and @stronger_holder(key, rank) is not none
     none => every key: K {
@@ -308,9 +402,7 @@ fn Arbiter.blocked_key(edit self, rank: Rank) -> K? {
 
 // Gives an entry all of its keys, and displaces their weaker holders.
 fn Arbiter.activate(edit self, rank: Rank, edit chain: Chain<K>, was_active: Bool = false) {
-  proved require rank == chain.latest and @is_mid_chain(chain) and @is_undecided(chain)
-  proved require was_active == chain.before.is_active(rank.id)
-  proved require every key: K { @holder(key) != rank }
+  proved require @is_deciding(chain, rank) and was_active == chain.before.is_active(rank.id)
   proved require every key: K {
     if @wants(rank, key) { @stronger_holder(key, rank) is none }
   }

@@ -78,8 +78,7 @@ fn Arbiter.guess_crowd(
 ) -> Crowd<K>? {
   proved require @wants(rank, awaited) and every key in shared { @wants(rank, key) }
   proved require @wants(rank, blocked) and @stronger_holder(blocked, rank) is not none
-  claim identical(self, Arbiter { ..old self, entries: @entries, order: @order })
-  claim @has_same_entries(old self)
+  claim @differs_only_in_hints(old self)
   claim if result is some(crowd) {
     every key in crowd.shared { @wants(rank, key) }
   }
@@ -107,7 +106,7 @@ fn Arbiter.guess_crowd(
 // last of a crowd always starts over, and any other leader does now and then.
 fn Arbiter.should_start_over(edit self, rank: Rank, shared: List<K>, key: K) -> Bool {
   proved require @has_rank(rank)
-  claim identical(self, Arbiter { ..old self, entries: @entries }) and @has_same_entries(old self)
+  claim @differs_only_in_hints(old self)
 
   @waiting.leader_of(shared) is none
     or (shared.has(key) and @entries[rank.id].count_move(shared.size))

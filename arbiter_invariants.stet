@@ -23,12 +23,13 @@ pub spec fn Arbiter.is_ranked(self, ids: [Id]) -> Bool {
   }
 }
 
-// Whether an entry has these keys and this priority, or for none, whether it's absent.
-pub spec fn Arbiter.has_needs(self, id: Id, needs: Needs<K>?) -> Bool {
-  match needs {
-    some(given) => @keys_of(id) == given.keys and @priority_of(id) == given.priority
-    none => not @has(id)
-  }
+spec fn Arbiter.has_needs(self, id: Id, needs: Needs<K>) -> Bool {
+  @keys_of(id) == needs.keys and @priority_of(id) == needs.priority
+}
+
+// Whether an entry is as a revision would leave it.
+pub spec fn Arbiter.is_revised(self, before: Arbiter<K>, id: Id, revision: Revision<K>) -> Bool {
+  revision.leads_to(before.keys_of(id), @keys_of(id), @priority_of(id))
 }
 
 // Whether an entry has the keys and the priority that it had before, or is still absent.
@@ -40,6 +41,16 @@ pub spec fn Arbiter.has_same_entries(self, before: Arbiter<K>) -> Bool {
   every id: Id { @has_kept(before, id) }
 }
 
+// Whether nothing has changed but the entries' hints and `order`. The last part follows from the
+// rest, but saves the prover a long search.
+spec fn Arbiter.differs_only_in_hints(self, before: Arbiter<K>) -> Bool {
+  identical(self, Arbiter { ..before, entries: @entries, order: @order })
+    and @has_same_entries(before)
+    and every rank: Rank {
+      every key: K { @wants(rank, key) == before.wants(rank, key) }
+    }
+}
+
 pub spec fn Arbiter.is_settled(self) -> Bool {
   @is_orderly() and (every rank: Rank { @holds_all_if_active(rank) }) and every rank: Rank {
     if @waiting.key_of(rank) is some(key) { @holder(key) is not none }
@@ -48,9 +59,14 @@ pub spec fn Arbiter.is_settled(self) -> Bool {
 
 // Whether `changes` lists just what has changed since `before`, strongest first.
 pub spec fn Arbiter.differs_by(self, before: Arbiter<K>, changes: Changes) -> Bool {
-  @has_switched(before, changes)
+  @is_ranked(changes.displaced)
+    and @is_ranked(changes.activated)
     and @is_ranked(changes.rekeyed)
-    and every id: Id { changes.rekeyed.has(id) == @is_rekeyed(before, id) }
+    and every id: Id {
+      changes.activated.has(id) == (@is_active(id) and not before.is_active(id))
+        and changes.displaced.has(id) == (before.is_active(id) and @has(id) and not @is_active(id))
+        and changes.rekeyed.has(id) == @is_rekeyed(before, id)
+    }
 }
 
 pub spec fn Arbiter.is_rekeyed(self, before: Arbiter<K>, id: Id) -> Bool {
@@ -63,14 +79,6 @@ pub spec fn Arbiter.is_rekeyed(self, before: Arbiter<K>, id: Id) -> Bool {
 
 pub spec fn is_same_set<K: Key>(a: [K], b: [K]) -> Bool {
   every key: K { a.has(key) == b.has(key) }
-}
-
-// Whether `changes` has the right lists of displaced and activated entries.
-spec fn Arbiter.has_switched(self, before: Arbiter<K>, changes: Changes) -> Bool {
-  @is_ranked(changes.displaced) and @is_ranked(changes.activated) and every id: Id {
-    changes.activated.has(id) == (@is_active(id) and not before.is_active(id))
-      and changes.displaced.has(id) == (before.is_active(id) and @has(id) and not @is_active(id))
-  }
 }
 
 // Only an active entry holds a key, and only a weaker one stands in the key's line. Both want it.
@@ -95,6 +103,33 @@ spec fn Arbiter.holds_all_if_active(self, rank: Rank) -> Bool {
   every key: K {
     if @wants(rank, key) and not @waiting.has(rank) { @holder(key) == rank }
   }
+}
+
+// ## Taking an entry out to revise it
+
+// Whether a standing is right about whether an entry is active. Only a guess uses the rest of it.
+spec fn Arbiter.stood(self, id: Id, standing: Standing<K>) -> Bool {
+  (standing is :active) == @is_active(id)
+}
+
+// Whether `arrival` is what a revision makes of an entry, and `undo` leads back from that.
+spec fn Arbiter.is_withdrawal(
+  self,
+  id: Id,
+  revision: Revision<K>,
+  arrival: Arrival<K>?,
+  undo: Revision<K>,
+) -> Bool {
+  keys = arrival?.needs.keys
+  revision.leads_to(@keys_of(id), keys, arrival?.needs.priority)
+    and undo.leads_to(keys, @keys_of(id), @priority_of(id))
+    and (if @may_rekey(id, revision) { undo is :set(_) })
+    and if arrival is some(entering) { @stood(id, entering.standing) }
+}
+
+// Whether a revision gives keys to an active entry.
+spec fn Arbiter.may_rekey(self, id: Id, revision: Revision<K>) -> Bool {
+  @is_active(id) and revision is :set(_)
 }
 
 // ## Partway through a chain
@@ -136,7 +171,18 @@ spec fn Arbiter.has_followed(self, chain: Chain<K>, until: Rank?) -> Bool {
 }
 
 spec fn Chain.has_same_start(self, earlier: Chain<K>) -> Bool {
-  identical(@before, earlier.before) and @subjects == earlier.subjects
+  identical(@before, earlier.before)
+    and @subjects == earlier.subjects
+    and @given_keys == earlier.given_keys
+}
+
+// Whether an entry is in `given_keys` and held the `earlier` keys, or else can't have been rekeyed.
+spec fn Arbiter.can_tell_if_rekeyed(self, chain: Chain<K>, id: Id, earlier: [K]?) -> Bool {
+  if chain.given_keys.has(id) {
+    chain.before.is_active(id) and earlier == chain.before.keys_of(id)
+  } else {
+    not chain.before.is_active(id) or not @has(id) or @keys_of(id) == chain.before.keys_of(id)
+  }
 }
 
 spec fn Arbiter.is_decided(self, chain: Chain<K>, rank: Rank) -> Bool {
@@ -156,6 +202,14 @@ spec fn Arbiter.is_undecided(self, chain: Chain<K>) -> Bool {
     and (chain.subjects.has(chain.latest.id) or not chain.before.is_active(chain.latest.id))
     and not chain.activated.has(chain.latest)
     and not chain.displaced.has(chain.latest)
+}
+
+// Whether the chain has got to this entry, which is undecided and holds no keys.
+spec fn Arbiter.is_deciding(self, chain: Chain<K>, rank: Rank) -> Bool {
+  rank == chain.latest
+    and @is_mid_chain(chain)
+    and @is_undecided(chain)
+    and every key: K { @holder(key) != rank }
 }
 
 // Nothing that the chain has done can be undone by the weaker entries that it has yet to reach.

@@ -126,15 +126,17 @@ fn make_plan<K: Key + Copy + Owned, V: Owned>(
     prove not is_at_fault(arbiter, steps, at)
     match step {
       :add(keys, priority, _) => {
-        plan[entry_id.make_id(serial)] = Revision { keys: without_repeats(keys), priority }
+        plan[entry_id.make_id(serial)] = asking_for(keys, priority)
         serial += 1
       }
-      :remove(id) => plan[id] = none
+      :remove(id) => plan[id] = :remove
       :amend(id, keys, priority) => {
-        unchanged = Revision<K> { keys: none, priority: arbiter.priority_of(id) else never }
-        edit revision = plan.get_or_insert(id, unchanged) else never
-        if keys is some(named) { revision.keys = without_repeats(named) }
-        if priority is some(given) { revision.priority = given }
+        edit revision = plan.get_or_insert(id, :keep_keys(arbiter.priority_of(id) else never))
+        new_priority = (priority else revision.priority()) else never
+        match keys {
+          some(named) => revision = asking_for(named, new_priority)
+          none => revision.set_priority(new_priority)
+        }
       }
     }
   }

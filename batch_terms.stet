@@ -103,12 +103,14 @@ spec fn is_plan_for<K: Key + Copy + Owned, V: Owned>(
       none => is_left(before, steps, first_serial, id) == before.has(id)
         and keys is none
         and priority is none
-      some(none) => not is_left(before, steps, first_serial, id)
-      some(some(revision)) => is_left(before, steps, first_serial, id)
-        and revision.priority == (priority else before.priority_of(id))
-        and match keys {
-          some(named) => revision.keys is some(kept) and is_without_repeats(kept, named)
-          none => revision.keys is none and before.has(id)
+      some(revision) => is_left(before, steps, first_serial, id) == (revision is not :remove)
+        and match revision {
+          :set(needs) => needs.priority == (priority else before.priority_of(id))
+            and keys is some(named)
+            and is_without_repeats(needs.keys, named)
+          :keep_keys(planned) =>
+            planned == (priority else before.priority_of(id)) and keys is none and before.has(id)
+          :remove => true
         }
     }
   }

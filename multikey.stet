@@ -7,9 +7,10 @@ pub module
 
 part batch, batch_terms, rename
 
-import ./arbiter as arbitration { Arbiter, Plan, Revision, is_same_set }
+import ./arbiter as arbitration { Arbiter, is_same_set }
 import ./id as entry_id
 import ./needs { Needs }
+import ./revision as revisions { Plan, Revision }
 
 // Names an entry of the map that returned it, and is never reused by that map. Ids sort oldest
 // first.
@@ -63,7 +64,12 @@ pub fn MultiKeyMap.add(edit self, keys: [K], priority: Int, take value: V) -> Ad
   id = entry_id.make_id(@next_serial)
   @next_serial += 1
   @values[id] = value
-  Added { id, changes: @arbiter.put(id, Needs { keys: without_repeats(keys), priority }) }
+  Added { id, changes: @arbiter.revise_one(id, asking_for(keys, priority)) }
+}
+
+// The revision that has an entry need these keys, at this priority.
+fn asking_for<K: Key + Copy + Owned>(keys: [K], priority: Int) -> Revision<K> {
+  :set(Needs { keys: without_repeats(keys), priority })
 }
 
 fn without_repeats<K: Key + Copy>(keys: [K]) -> List<K> {
@@ -87,7 +93,7 @@ pub fn MultiKeyMap.remove(edit self, id: Id) -> Removed<V>? {
 
   was_active = @is_active(id)
   value = try @values.swap_remove(id)
-  Removed { value, was_active, changes: @arbiter.put(id, none) }
+  Removed { value, was_active, changes: @arbiter.revise_one(id, :remove) }
 }
 
 // Gives an entry, active or waiting, new keys, a new priority or both. It keeps its id, its value,
@@ -109,10 +115,12 @@ pub fn MultiKeyMap.amend(edit self, id: Id, keys: [K]? = none, priority: Int? = 
   claim @add_count() == (old self).add_count()
   claim terminates
 
-  old_keys = try @keys_of(id)
   old_priority = try @priority_of(id)
-  new_keys = if keys is some(named) { without_repeats(named) } else { copy old_keys }
-  @arbiter.put(id, Needs { keys: new_keys, priority: priority else old_priority })
+  new_priority = priority else old_priority
+  @arbiter.revise_one(id, match keys {
+    some(named) => asking_for(named, new_priority)
+    none => :keep_keys(new_priority)
+  })
 }
 
 // Whether an entry is in the map, active or waiting.

@@ -36,7 +36,7 @@ pub fn MultiKeyMap.rename(edit self, old_key: K, new_key: K) -> Changes {
 fn plan_rename<K: Key + Copy + Owned>(arbiter: Arbiter<K>, old_key: K, new_key: K) -> Plan<K> {
   // The map's invariant needs only this first claim, which says nothing about keys. So a user's
   // release doesn't depend on the second being proved for its type of key.
-  claim every id, revision in result { arbiter.has(id) and revision is not none }
+  claim every id, revision in result { arbiter.has(id) and revision is not :remove }
   claim every id: Id {
     if arbiter.keys_of(id) is some(keys) and keys.has(old_key) {
       is_renaming(result.get(id), arbiter, id, old_key, new_key)
@@ -49,7 +49,7 @@ fn plan_rename<K: Key + Copy + Owned>(arbiter: Arbiter<K>, old_key: K, new_key: 
   ids = arbiter.needing(old_key)
   for at, id in ids {
     // This is for the first claim, so that it doesn't rest on the next invariant.
-    invariant every other, revision in plan { arbiter.has(other) and revision is not none }
+    invariant every other, revision in plan { arbiter.has(other) and revision is not :remove }
     invariant every other: Id {
       if ids[..at].has(other) {
         is_renaming(plan.get(other), arbiter, other, old_key, new_key)
@@ -59,7 +59,7 @@ fn plan_rename<K: Key + Copy + Owned>(arbiter: Arbiter<K>, old_key: K, new_key: 
     }
 
     keys = renamed(arbiter.keys_of(id) else never, old_key, new_key)
-    plan[id] = Revision { keys, priority: arbiter.priority_of(id) else never }
+    plan[id] = :set(Needs { keys, priority: arbiter.priority_of(id) else never })
   }
 
   plan
@@ -106,13 +106,13 @@ spec fn replaced<K: Key + Copy + Owned>(keys: [K], old_key: K, new_key: K) -> [K
 
 // Whether a plan renames the key in an entry, and leaves its priority.
 spec fn is_renaming<K: Key + Copy + Owned>(
-  planned: Revision<K>??,
+  planned: Revision<K>?,
   arbiter: Arbiter<K>,
   id: Id,
   old_key: K,
   new_key: K,
 ) -> Bool {
-  planned is some(some(revision))
-    and arbiter.priority_of(id) == revision.priority
-    and is_renamed(revision.keys, arbiter.keys_of(id), old_key, new_key)
+  planned is some(:set(needs))
+    and arbiter.priority_of(id) == needs.priority
+    and is_renamed(needs.keys, arbiter.keys_of(id), old_key, new_key)
 }

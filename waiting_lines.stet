@@ -32,9 +32,9 @@ pub fn WaitingLines.first(self, key: K) -> Rank? {
   (try @lines.get(key)).first()
 }
 
-internal fn WaitingLines.join(edit self, rank: Rank, key: K) {
+internal fn WaitingLines.join(edit self, rank: Rank, take key: K) {
   proved require not @has(rank)
-  claim @key_of(rank) == key
+  claim @key_of(rank) == old key
   claim every other: Rank { other == rank or @key_of(other) == (old self).key_of(other) }
 
   @lines.get_or_insert(key, RankQueue.new()).add(rank)

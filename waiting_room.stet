@@ -67,16 +67,16 @@ internal fn WaitingRoom.join(edit self, rank: Rank, key: K) {
 
 // Puts an entry in a crowd. If it's the strongest there, it leads the crowd to the line for `key`,
 // and this returns the key of any line that the crowd left. Otherwise it waits with the others.
-internal fn WaitingRoom.join_crowd(edit self, rank: Rank, shared: List<K>, key: K) -> K? {
+internal fn WaitingRoom.join_crowd(edit self, rank: Rank, take shared: List<K>, key: K) -> K? {
   proved require not @has(rank) and shared.has(key)
-  claim @shared_keys(rank) == shared
+  claim @shared_keys(rank) == old shared
   claim every other: Rank {
     other == rank or @shared_keys(other) == (old self).shared_keys(other)
   }
 
-  claim @key_of(rank) is some(awaited) and shared.has(awaited)
+  claim @key_of(rank) is some(awaited) and (old shared).has(awaited)
   claim @key_of(rank) == key
-    or ((old self).leader_of(shared) is some(leader)
+    or ((old self).leader_of(old shared) is some(leader)
       and leader < rank
       and @key_of(rank) == (old self).key_of(leader))
 
