@@ -15,17 +15,9 @@ pub spec fn removed_ids<K: Key + Copy + Owned, V: Owned>(steps: [Step<K, V>]) ->
 
 // Whether a step names an entry that isn't in the map, or that an earlier step removes.
 pub spec fn MultiKeyMap.is_at_fault(self, steps: [Step<K, V>], at: Int) -> Bool {
-  is_at_fault(@arbiter, steps, at)
-}
-
-spec fn is_at_fault<K: Key + Copy + Owned, V: Owned>(
-  arbiter: Arbiter<K>,
-  steps: [Step<K, V>],
-  at: Int,
-) -> Bool {
   0 <= at < steps.size
     and steps[at] is :remove(id) | :amend(id, _, _)
-    and (not arbiter.has(id) or removed_ids(steps[..at]).has(id))
+    and (not @arbiter.has(id) or removed_ids(steps[..at]).has(id))
 }
 
 pub spec fn MultiKeyMap.accepts(self, steps: [Step<K, V>]) -> Bool {
@@ -86,33 +78,6 @@ spec fn results_in<K: Key + Copy + Owned, V: Owned>(
             none => before.keys_of(id) == kept
           }
       }
-  }
-}
-
-// Whether a plan gives each entry just what the steps would.
-spec fn is_plan_for<K: Key + Copy + Owned, V: Owned>(
-  before: Arbiter<K>,
-  steps: [Step<K, V>],
-  first_serial: Int,
-  plan: Plan<K>,
-) -> Bool {
-  every id: Id {
-    keys = keys_given(steps, first_serial, id)
-    priority = priority_given(steps, first_serial, id)
-    match plan.get(id) {
-      none => is_left(before, steps, first_serial, id) == before.has(id)
-        and keys is none
-        and priority is none
-      some(revision) => is_left(before, steps, first_serial, id) == (revision is not :remove)
-        and match revision {
-          :set(needs) => needs.priority == (priority else before.priority_of(id))
-            and keys is some(named)
-            and is_without_repeats(needs.keys, named)
-          :keep_keys(planned) =>
-            planned == (priority else before.priority_of(id)) and keys is none and before.has(id)
-          :remove => true
-        }
-    }
   }
 }
 
@@ -232,41 +197,4 @@ pub spec fn MultiKeyMap.answers_like(self, other: MultiKeyMap<K, V>) -> Bool {
       @has_kept(other, id) and @is_active(id) == other.is_active(id)
     })
     and every key: K { @holder(key) == other.holder(key) }
-}
-
-// A preview of one map says what the same steps report, on any map that answers like it.
-internal proof fn a_preview_comes_true<K: Key + Copy + Owned, V: Owned>(
-  asked: MultiKeyMap<K, V>,
-  preview: Preview,
-  steps: [Step<K, V>],
-  before: MultiKeyMap<K, V>,
-  after: MultiKeyMap<K, V>,
-  changes: Changes,
-) {
-  require asked.foretells(preview, steps), before.answers_like(asked)
-  require after.results_from(before, steps), after.differs_by(before, changes)
-  claim asked.is_preview_of(preview, steps, changes)
-
-  actual = Outcome { after: after.arbiter, changes }
-  prove asked.has_outcome(steps, actual)
-  prove every foretold: Outcome<K> {
-    if asked.has_outcome(steps, foretold) { foretold.changes == changes }
-  } by {
-    outcomes_agree(asked, steps, foretold, actual)
-  }
-}
-
-proof fn outcomes_agree<K: Key + Copy + Owned, V: Owned>(
-  map: MultiKeyMap<K, V>,
-  steps: [Step<K, V>],
-  a: Outcome<K>,
-  b: Outcome<K>,
-) {
-  require map.has_outcome(steps, a), map.has_outcome(steps, b)
-  claim a.changes == b.changes
-
-  arbitration.same_wants_settle_alike(a.after, b.after)
-  arbitration.rankings_agree(a.after, a.changes.displaced, b.changes.displaced)
-  arbitration.rankings_agree(a.after, a.changes.activated, b.changes.activated)
-  arbitration.rankings_agree(a.after, a.changes.rekeyed, b.changes.rekeyed)
 }

@@ -5,7 +5,7 @@
 
 pub module
 
-part batch, batch_terms, rename
+part batch, batch_plan, batch_terms, preview, preview_proofs, rename
 
 import ./arbiter as arbitration { Arbiter, is_same_set }
 import ./id as entry_id
@@ -61,10 +61,17 @@ pub fn MultiKeyMap.add(edit self, keys: [K], priority: Int, take value: V) -> Ad
   claim @differs_by(old self, result.changes)
   claim terminates
 
-  id = entry_id.make_id(@next_serial)
-  @next_serial += 1
-  @values[id] = value
+  id = store_new(edit @values, edit @next_serial, value)
   Added { id, changes: @arbiter.revise_one(id, asking_for(keys, priority)) }
+}
+
+// Gives out the next id, and stores a new entry's value under it. `make_plan` and `previewed` work
+// out a batch's ids without calling this, so they have to count in the same way.
+fn store_new<V: Owned>(edit values: Map<Id, V>, edit next_serial: Size, take value: V) -> Id {
+  id = entry_id.make_id(next_serial)
+  next_serial += 1
+  values[id] = value
+  id
 }
 
 // The revision that has an entry need these keys, at this priority.
