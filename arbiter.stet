@@ -13,7 +13,7 @@
 // Where an entry waits makes no difference to any answer, as long as it's for a key that blocks it.
 // So that choice is left to the `guess_` methods of arbiter_guesses.stet, which affect only speed.
 
-part arbiter_guesses, arbiter_invariants, arbiter_plans, arbiter_revisions
+part arbiter_guesses, arbiter_invariants, arbiter_plans, arbiter_proofs, arbiter_revisions
 
 import ./entry { Entry }
 import ./id { Id }
@@ -146,7 +146,7 @@ fn Arbiter.take_out(edit self, id: Id, edit chain: Chain<K>) -> Arrival<K>? {
     return Arrival { needs, standing: :waiting_for(key) }
   }
 
-  release(edit @holders, needs.keys, @waiting, edit chain.loose_keys)
+  free_keys(edit @holders, needs.keys, @waiting, edit chain.loose_keys)
   Arrival { needs, standing: :active }
 }
 
@@ -335,7 +335,7 @@ fn Arbiter.take_key(edit self, rank: Rank, key: K, edit chain: Chain<K>) {
   claim chain.latest == rank and chain.has_same_start(old chain)
 
   if @holder(key) is some(weaker) and rank < weaker {
-    release(edit @holders, @entries[weaker.id].needs.keys, @waiting, edit chain.loose_keys)
+    free_keys(edit @holders, @entries[weaker.id].needs.keys, @waiting, edit chain.loose_keys)
     @waiting.join(weaker, key)
     chain.displaced.push(weaker)
   }
@@ -343,9 +343,9 @@ fn Arbiter.take_key(edit self, rank: Rank, key: K, edit chain: Chain<K>) {
   @holders[key] = rank
 }
 
-// Frees some keys. Only those that have a line become loose, or a chain that takes out many entries
-// would hold a copy of all their keys.
-fn release<K: Key + Copy + Owned>(
+// Only the keys that have a line become loose, or a chain that takes out many entries would hold a
+// copy of all their keys.
+fn free_keys<K: Key + Copy + Owned>(
   edit holders: Map<K, Rank>,
   keys: [K],
   waiting: WaitingRoom<K>,

@@ -260,47 +260,3 @@ spec fn Arbiter.has_called_all(self, called: RankQueue, loose_keys: [K]) -> Bool
     }
   }
 }
-
-// ## Two arbiters with the same entries
-
-// Whether both have the same entries, with the same priorities and sets of keys.
-pub spec fn Arbiter.has_same_wants(self, other: Arbiter<K>) -> Bool {
-  (every id: Id { @priority_of(id) == other.priority_of(id) }) and every rank: Rank {
-    every key: K { @wants(rank, key) == other.wants(rank, key) }
-  }
-}
-
-// So it doesn't matter how they came to be there, or in which lines they wait.
-pub proof fn same_wants_settle_alike<K: Key + Copy + Owned>(a: Arbiter<K>, b: Arbiter<K>) {
-  require a.is_settled(), b.is_settled(), a.has_same_wants(b)
-  claim every id: Id { a.is_active(id) == b.is_active(id) }
-  claim every key: K { a.holder(key) == b.holder(key) }
-
-  // An entry that waits in either one waits in the other.
-  prove every rank: Rank { a.waiting.has(rank) == b.waiting.has(rank) } by {
-    waits_in_both(a, b, rank)
-
-    // The same goes the other way.
-    waits_in_both(b, a, rank)
-  }
-}
-
-proof fn waits_in_both<K: Key + Copy + Owned>(a: Arbiter<K>, b: Arbiter<K>, rank: Rank) {
-  require a.is_settled(), b.is_settled(), a.has_same_wants(b)
-  claim if a.waiting.has(rank) { b.waiting.has(rank) }
-  decreases (Int.max_value() - rank.priority(), rank.id.serial)
-
-  // Its blocker is stronger, and can't be waiting in b, or it would be in a too.
-  if a.waiting.key_of(rank) is some(key) and a.holder(key) is some(holder) {
-    waits_in_both(b, a, holder)
-    prove b.wants(rank, key) and b.holder(key) == holder
-  }
-}
-
-// There's only one way to rank some entries.
-pub proof fn rankings_agree<K: Key + Copy + Owned>(arbiter: Arbiter<K>, a: [Id], b: [Id]) {
-  require arbiter.is_ranked(a), arbiter.is_ranked(b), every id: Id { a.has(id) == b.has(id) }
-  claim a == b
-
-  same_members_sorted(a, b, (first, second) => arbiter.outranks(first, second))
-}

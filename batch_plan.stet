@@ -44,19 +44,15 @@ spec fn MultiKeyMap.is_plan_for(self, steps: [Step<K, V>], plan: Plan<K>) -> Boo
     keys = keys_given(steps, @next_serial, id)
     priority = priority_given(steps, @next_serial, id)
     match plan.get(id) {
-      none => is_left(@arbiter, steps, @next_serial, id) == @arbiter.has(id)
-        and keys is none
-        and priority is none
-      some(revision) => is_left(@arbiter, steps, @next_serial, id) == (revision is not :remove)
-        and match revision {
-          :set(needs) => needs.priority == (priority else @arbiter.priority_of(id))
-            and keys is some(named)
-            and is_without_repeats(needs.keys, named)
-          :keep_keys(planned) => planned == (priority else @arbiter.priority_of(id))
-            and keys is none
-            and @arbiter.has(id)
-          :remove => true
-        }
+      none => @is_left(steps, id) == @arbiter.has(id) and keys is none and priority is none
+      some(revision) => @is_left(steps, id) == (revision is not :remove) and match revision {
+        :set(needs) => needs.priority == (priority else @priority_of(id))
+          and keys is some(named)
+          and is_without_repeats(needs.keys, named)
+        :keep_keys(planned) =>
+          planned == (priority else @priority_of(id)) and keys is none and @arbiter.has(id)
+        :remove => true
+      }
     }
   }
 }

@@ -62,46 +62,36 @@ spec fn priority_given<K: Key + Copy + Owned, V: Owned>(
 }
 
 // Whether `after` has just the entries, keys and priorities that the steps would leave.
-spec fn results_in<K: Key + Copy + Owned, V: Owned>(
-  before: Arbiter<K>,
-  steps: [Step<K, V>],
-  first_serial: Int,
-  after: Arbiter<K>,
-) -> Bool {
+spec fn MultiKeyMap.leaves_needs(self, steps: [Step<K, V>], after: Arbiter<K>) -> Bool {
   every id: Id {
-    after.has(id) == is_left(before, steps, first_serial, id)
+    after.has(id) == @is_left(steps, id)
       and if after.keys_of(id) is some(kept) {
-        after.priority_of(id)
-            == (priority_given(steps, first_serial, id) else before.priority_of(id))
-          and match keys_given(steps, first_serial, id) {
+        after.priority_of(id) == (priority_given(steps, @next_serial, id) else @priority_of(id))
+          and match keys_given(steps, @next_serial, id) {
             some(named) => is_without_repeats(kept, named)
-            none => before.keys_of(id) == kept
+            none => @keys_of(id) == kept
           }
       }
   }
 }
 
-spec fn is_left<K: Key + Copy + Owned, V: Owned>(
-  before: Arbiter<K>,
-  steps: [Step<K, V>],
-  first_serial: Int,
-  id: Id,
-) -> Bool {
-  (before.has(id) and not removed_ids(steps).has(id))
-    or first_serial <= id.serial < first_serial + count_adds(steps)
+// Whether an entry would be in the map after the steps.
+spec fn MultiKeyMap.is_left(self, steps: [Step<K, V>], id: Id) -> Bool {
+  (@arbiter.has(id) and not removed_ids(steps).has(id))
+    or @next_serial <= id.serial < @next_serial + count_adds(steps)
 }
 
 // Whether the map is as the steps would leave it, if they were made singly on `before`.
 pub spec fn MultiKeyMap.results_from(self, before: MultiKeyMap<K, V>, steps: [Step<K, V>]) -> Bool {
   @next_serial == before.next_serial + count_adds(steps)
-    and results_in(before.arbiter, steps, before.next_serial, @arbiter)
+    and before.leaves_needs(steps, @arbiter)
     and before.leaves_values(steps, @values)
 }
 
 // Whether each entry that's left has the value that it had, or that its add gave it.
 spec fn MultiKeyMap.leaves_values(self, steps: [Step<K, V>], values: Map<Id, V>) -> Bool {
   every id: Id {
-    values.has(id) == is_left(@arbiter, steps, @next_serial, id)
+    values.has(id) == @is_left(steps, id)
       and if values.get(id) is some(value) {
         if @has(id) {
           identical(value, @values[id])
@@ -186,7 +176,7 @@ data Outcome<K: Key + Copy + Owned> { after: Arbiter<K>, changes: Changes }
 
 spec fn MultiKeyMap.has_outcome(self, steps: [Step<K, V>], outcome: Outcome<K>) -> Bool {
   outcome.after.is_settled()
-    and results_in(@arbiter, steps, @next_serial, outcome.after)
+    and @leaves_needs(steps, outcome.after)
     and outcome.after.differs_by(@arbiter, outcome.changes)
 }
 

@@ -3,7 +3,7 @@
 // The hints affect only speed. Nothing here changes an entry's needs, and `find_key` finds a key
 // just when there is one, whatever the hints say.
 
-import ./key_order { KeyOrder, is_reordering }
+import ./key_order { KeyOrder, has_same_size_and_keys }
 import ./needs { Needs }
 
 // The fewest times that an entry moves a crowd before it leaves one.
@@ -11,7 +11,7 @@ const first_patience = 16
 
 pub type Entry<K: Key + Copy + Owned> { pub readonly needs: Needs<K>, hints: Hints<K> }
   where hints.found_at <= needs.keys.size
-  claim @hints.ordered.is_empty() or is_reordering(@hints.ordered, @needs.keys)
+  claim @hints.ordered.is_empty() or has_same_size_and_keys(@hints.ordered, @needs.keys)
 
 data Hints<K: Key + Copy + Owned> {
   // The entry's keys in a KeyOrder's order, once it has been added to that. Until then it's empty.

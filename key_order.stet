@@ -22,12 +22,13 @@ pub fn KeyOrder.insert(self, edit keys: List<K>, key: K) {
 }
 
 pub fn KeyOrder.sorted(self, keys: [K]) -> List<K> {
-  claim is_reordering(result, keys)
+  claim has_same_size_and_keys(result, keys)
 
   keys.sorted_by(key => @number_of(key))
 }
 
-pub spec fn is_reordering<K: Key>(a: [K], b: [K]) -> Bool {
+// This doesn't count how often each key appears, which no search depends on.
+pub spec fn has_same_size_and_keys<K: Key>(a: [K], b: [K]) -> Bool {
   a.size == b.size and (every key in a { b.has(key) }) and every key in b { a.has(key) }
 }
 

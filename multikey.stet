@@ -50,8 +50,7 @@ pub fn MultiKeyMap.new() -> MultiKeyMap<K, V> {
 pub fn MultiKeyMap.add(edit self, keys: [K], priority: Int, take value: V) -> Added {
   claim @has(result.id) and not (old self).has(result.id)
   claim @priority_of(result.id) == priority and identical(@value_of(result.id), some(old value))
-  claim every key: K { @needs(result.id, key) == keys.has(key) }
-  claim @keys_of(result.id) is some(kept) and is_in_order_of_mention(kept, keys)
+  claim @keys_of(result.id) is some(kept) and is_without_repeats(kept, keys)
   claim result.id.serial == (old self).add_count() and @add_count() == (old self).add_count() + 1
   claim every other: Id {
     if (old self).has(other) { other.serial < result.id.serial }

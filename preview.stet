@@ -38,7 +38,7 @@ pub fn MultiKeyMap.preview(edit self, steps: [Step<K, V>]) -> Preview fails BadS
   // Waiting entries may end up in other lines, which no answer depends on. It saves the next change
   // from trying again those that were just turned away.
   _ = @arbiter.revise(undo)
-  proof arbitration.same_wants_settle_alike(@arbiter, old @arbiter)
+  proof arbitration.holders_agree(@arbiter, old @arbiter)
 
   activated = previewed(changes.activated, steps, @next_serial)
   Preview { displaced: changes.displaced, activated, rekeyed: changes.rekeyed }

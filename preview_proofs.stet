@@ -33,7 +33,7 @@ proof fn outcomes_agree<K: Key + Copy + Owned, V: Owned>(
   require map.has_outcome(steps, a), map.has_outcome(steps, b)
   claim a.changes == b.changes
 
-  arbitration.same_wants_settle_alike(a.after, b.after)
+  arbitration.holders_agree(a.after, b.after)
   arbitration.rankings_agree(a.after, a.changes.displaced, b.changes.displaced)
   arbitration.rankings_agree(a.after, a.changes.activated, b.changes.activated)
   arbitration.rankings_agree(a.after, a.changes.rekeyed, b.changes.rekeyed)

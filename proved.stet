@@ -177,50 +177,8 @@ pub fn rename_to_an_unused_key<K: Key + Copy + Owned, V: Owned>(
 
   _ = map.rename(old_key, new_key)
   proof {
-    if is_unused { same_clashes_settle_alike(old map, map) }
-  }
-}
-
-// Whether both maps have the same entries, with the same priorities, and the same pairs clash.
-spec fn has_same_clashes<K: Key + Copy + Owned, V: Owned>(
-  a: MultiKeyMap<K, V>,
-  b: MultiKeyMap<K, V>,
-) -> Bool {
-  every id: Id {
-    a.priority_of(id) == b.priority_of(id)
-      and every other: Id { clashes(a, other, id) == clashes(b, other, id) }
-  }
-}
-
-proof fn same_clashes_settle_alike<K: Key + Copy + Owned, V: Owned>(
-  a: MultiKeyMap<K, V>,
-  b: MultiKeyMap<K, V>,
-) {
-  require has_same_clashes(a, b)
-  claim every id: Id { a.is_active(id) == b.is_active(id) } by {
-    // An entry that waits in a waits in b.
-    waits_in_both(a, b, id)
-
-    // The same goes the other way.
-    waits_in_both(b, a, id)
-  }
-}
-
-proof fn waits_in_both<K: Key + Copy + Owned, V: Owned>(
-  a: MultiKeyMap<K, V>,
-  b: MultiKeyMap<K, V>,
-  id: Id,
-) {
-  require has_same_clashes(a, b)
-  claim if not a.is_active(id) { not b.is_active(id) }
-  decreases (Int.max_value() - (a.priority_of(id) else 0), id.serial)
-
-  // Its blocker is stronger, and can't be waiting in b, or it would be in a too.
-  if a.blockers(id) is some(found) and found.first() is some(blocker) {
-    prove found.has(blocker)
-      and a.needs(blocker.holder, blocker.key)
-      and clashes(a, blocker.holder, id)
-    waits_in_both(b, a, blocker.holder)
-    if b.is_active(id) { no_key_has_two_active_holders(b, blocker.holder, id) }
+    if is_unused {
+      multikey.a_fresh_name_keeps_who_is_active(old map, map, old_key, new_key)
+    }
   }
 }

@@ -39,7 +39,7 @@ fn plan_rename<K: Key + Copy + Owned>(arbiter: Arbiter<K>, old_key: K, new_key: 
   claim every id, revision in result { arbiter.has(id) and revision is not :remove }
   claim every id: Id {
     if arbiter.keys_of(id) is some(keys) and keys.has(old_key) {
-      is_renaming(result.get(id), arbiter, id, old_key, new_key)
+      is_revision_for_rename(result.get(id), arbiter, id, old_key, new_key)
     } else {
       not result.has(id)
     }
@@ -52,27 +52,27 @@ fn plan_rename<K: Key + Copy + Owned>(arbiter: Arbiter<K>, old_key: K, new_key: 
     invariant every other, revision in plan { arbiter.has(other) and revision is not :remove }
     invariant every other: Id {
       if ids[..at].has(other) {
-        is_renaming(plan.get(other), arbiter, other, old_key, new_key)
+        is_revision_for_rename(plan.get(other), arbiter, other, old_key, new_key)
       } else {
         not plan.has(other)
       }
     }
 
-    keys = renamed(arbiter.keys_of(id) else never, old_key, new_key)
+    keys = keys_after_rename(arbiter.keys_of(id) else never, old_key, new_key)
     plan[id] = :set(Needs { keys, priority: arbiter.priority_of(id) else never })
   }
 
   plan
 }
 
-fn renamed<K: Key + Copy + Owned>(keys: [K], old_key: K, new_key: K) -> List<K> {
+fn keys_after_rename<K: Key + Copy + Owned>(keys: [K], old_key: K, new_key: K) -> List<K> {
   claim is_renamed(result, keys, old_key, new_key)
 
-  // Stet can't prove anything about `map` on keys of the type `()`, so this and `replaced` avoid
+  // Stet can't prove anything about `map` on keys of the type `()`, so this and `substituted` avoid
   // it.
   var named = List<K>()
   for at, key in keys {
-    invariant named == replaced(keys[..at], old_key, new_key)
+    invariant named == substituted(keys[..at], old_key, new_key)
 
     named.push(if key == old_key { new_key } else { key })
   }
@@ -91,21 +91,23 @@ pub spec fn is_renamed<K: Key + Copy + Owned>(
 ) -> Bool {
   after is some(kept)
     and before is some(named)
-    and is_without_repeats(kept, replaced(named, old_key, new_key))
+    and is_without_repeats(kept, substituted(named, old_key, new_key))
 }
 
-spec fn replaced<K: Key + Copy + Owned>(keys: [K], old_key: K, new_key: K) -> [K] {
+// The keys with the new one wherever the old one was. Unlike a rename, this leaves any repeat.
+spec fn substituted<K: Key + Copy + Owned>(keys: [K], old_key: K, new_key: K) -> [K] {
   claim every key: K {
     result.has(key)
       == ((key != old_key and keys.has(key)) or (key == new_key and keys.has(old_key)))
   }
 
   last = keys.last() else return []
-  replaced(keys[..keys.size - 1], old_key, new_key) + [if last == old_key { new_key } else { last }]
+  substituted(keys[..keys.size - 1], old_key, new_key)
+    + [if last == old_key { new_key } else { last }]
 }
 
-// Whether a plan renames the key in an entry, and leaves its priority.
-spec fn is_renaming<K: Key + Copy + Owned>(
+// Whether what's planned for an entry renames the key, and leaves its priority.
+spec fn is_revision_for_rename<K: Key + Copy + Owned>(
   planned: Revision<K>?,
   arbiter: Arbiter<K>,
   id: Id,
@@ -115,4 +117,27 @@ spec fn is_renaming<K: Key + Copy + Owned>(
   planned is some(:set(needs))
     and arbiter.priority_of(id) == needs.priority
     and is_renamed(needs.keys, arbiter.keys_of(id), old_key, new_key)
+}
+
+// Giving a key a name that nobody needs leaves the same pairs of entries clashing. This is for
+// proved.stet, which can't see a map's arbiter.
+internal proof fn a_fresh_name_keeps_who_is_active<K: Key + Copy + Owned, V: Owned>(
+  before: MultiKeyMap<K, V>,
+  after: MultiKeyMap<K, V>,
+  old_key: K,
+  new_key: K,
+) {
+  require every id: Id {
+    not before.needs(id, new_key) and after.priority_of(id) == before.priority_of(id)
+  }
+
+  require every id: Id {
+    after.needs(id, new_key) == before.needs(id, old_key) and every key: K {
+      key == new_key or after.needs(id, key) == (key != old_key and before.needs(id, key))
+    }
+  }
+
+  claim every id: Id { after.is_active(id) == before.is_active(id) }
+
+  arbitration.same_clashes_settle_alike(before.arbiter, after.arbiter)
 }
