@@ -1,7 +1,8 @@
 # multikey
-A map in which each entry holds a whole set of keys or none of them. A plug-in may need three shortcuts together, or a booking a room and a projector, and half is useless. A stronger entry displaces weaker ones, which wait, and return by themselves when their keys come free.
+This package is a map in which each entry holds a whole set of keys or none of them. It's for things that are useless by halves, such as a plug-in that needs three shortcuts together, or a booking that needs a room and a projector. When two entries want the same key, the stronger one gets it. The weaker one gives up all of its keys and waits, and returns by itself when they come free.
 
-Add it to a program with `stet add DIR local/multikey`, where DIR is this folder.
+## Getting started
+Add the package to your program with `stet add DIR local/multikey`, where DIR is this folder. Then add each entry with its keys, a priority and a value, and look it up by any key that it holds. Every change reports which entries gained or lost their keys, so that you can act on that.
 
 ```stet
 import local/multikey { MultiKeyMap, Step }
@@ -36,7 +37,7 @@ fn main() {
 }
 ```
 
-demo/main.stet is a longer program, which acts on each change that's reported.
+The demo is a longer program, an editor whose plug-ins compete for shortcuts, which acts on each change that's reported. To see it, run `stet run demo/main.stet` in this folder.
 
 ## The calls
 A `MultiKeyMap<K, V>` has keys of any type that a Map's could be, as long as they're owned and can be copied, and a value for each entry. One entry *outranks* another if it has the higher priority, or has the same one and was added first. An entry that holds its keys is *active*, and any other is *waiting*.
@@ -54,12 +55,18 @@ A `MultiKeyMap<K, V>` has keys of any type that a Map's could be, as long as the
 | `value_of(id)`, `keys_of(id)`, `priority_of(id)` | The entry's value, keys and priority, as they are now. |
 | `ids()`, `size()` | All the entries, strongest first, and their number. |
 
-- `changes.displaced` lists the entries that were active and now wait, `changes.activated` those that are newly active, and `changes.rekeyed` those that stayed active and now hold a different set of keys. Each list is strongest first, by the priorities after the change. Have the displaced and the rekeyed give up their old keys before anyone takes new ones. A new entry is in `activated` if it got its keys, but a removed one is in neither list, so every listed id can be looked up.
-- A value can be edited in place, through `get` or `value_of`.
-- Ids sort oldest first.
+A value can be edited in place, through `get` or `value_of`. Ids sort oldest first.
+
+## What a change reports
+The `changes` have three lists of ids. Each is strongest first, by the priorities after the change.
+- `displaced` lists the entries that were active and now wait.
+- `activated` lists those that are newly active. That includes a new entry, if it got its keys.
+- `rekeyed` lists those that stayed active, and now hold a different set of keys.
+
+A removed entry is in none of the three, so every listed id can be looked up. When you act on a report, have the displaced and the rekeyed give up their old keys before anyone takes new ones.
 
 ## Renaming a key
-`rename(old_key, new_key)` puts the new key where the old one was in each entry's list of keys. Entries keep their ids, values, priorities, ages and other keys. The old key's holder is `rekeyed` if it stays active, and an entry that waits both before and after isn't listed. The old name isn't remembered. Renaming a key that no entry needs, or a key to itself, changes nothing. A rename can't be a step of a batch.
+`rename(old_key, new_key)` puts the new key where the old one was in each entry's list of keys. Entries keep their ids, values, priorities, ages and other keys. The old key's holder is `rekeyed` if it stays active, and an entry that waits both before and after isn't listed. The old name isn't remembered. Renaming a key that no entry needs, or a key to itself, changes nothing. A rename can't be a step of a batch, so it can't be previewed.
 
 If some entry needs the new key already, **the two keys become one.** If they had different holders, the weaker is displaced, and that can set off a chain. An entry that needed both has the key once, at the earlier of its two places. Renaming the key back doesn't part them. To swap two names, go by way of a third that nobody needs.
 
@@ -104,11 +111,11 @@ Use an id only with the map that returned it. An id is just a serial, so `desks.
 
 ### Releasing a program
 If your program has any claim of its own, its release proves some of the package's claims again, for your types. That takes about half a minute, and `proofs/found/` in your project then saves the search. No test can try every type, so try a release early. Two kinds of program are known not to release:
-- **One that has a claim of its own, and whose key is or holds a variant with just one case,** such as `type Resource = room(Text)`. Stet's prover fails on even simple claims about such keys. Use a record, or add a second case.
+- **One that has a claim of its own, and whose key is or holds a variant with just one case,** such as `type Resource = room(Text)`. Stet's prover fails on even simple claims about such keys, and the package could only avoid that by leaving its rules to tests. Use a record, or add a second case.
 - **One that says `must not panic`.** Its release doesn't use the package's proofs that no lookup fails, and Stet's `sorted` has a panic of its own. You can say `must only panic explicitly`.
 
 ## What's proved
-After any adds, removes, amendments, renames, batches and previews (proved.stet, and the claims in multikey.stet, rename.stet and batch.stet):
+These rules hold after any adds, removes, amendments, renames, batches and previews. They're stated in proved.stet, and in the claims of multikey.stet, rename.stet, batch.stet and preview.stet.
 - No two active entries share a key. An active entry holds all of its keys, and a waiting one holds none.
 - The active entries are exactly those that you get by taking all entries by current priority, then original age, and skipping each that clashes with one already taken.
 - Every waiting entry is blocked by an active one that outranks it. `blockers` names all of those and no others, in the order of the entry's keys.
@@ -124,15 +131,28 @@ After any adds, removes, amendments, renames, batches and previews (proved.stet,
 - A key that's named twice counts once, and keeps the place where it was first named.
 - `ids()` lists every entry, strongest first, and `size()` is their number. No id is given out twice, even after its entry is removed.
 - Replacing a value through `get` or `value_of` leaves alone the other values, every entry's keys, and which entries are active.
-- A chain tries to bring back a waiting entry only if it has removed, amended or displaced the holder of the key that the entry was in line for. It tries no entry twice (`retry` in arbiter.stet). That a whole batch or rename is one chain is only tested, by its time.
+- A chain tries to bring back a waiting entry only if it has removed, amended or displaced the holder of the key that the entry was in line for. It tries no entry twice (`retry` in arbiter.stet).
 - Every add, remove, amendment, rename, batch and preview ends. No lookup or sum in the package's own code can fail, unless a counter passes 2^56 (proofs/types.stet).
 
 The package is generic, and the proofs are checked for six pairs of key and value (proofs/types.stet): `<Int, Int>`, `<u8, ()>`, `<Text, Text>`, `<(Text, Int), List<u8>>`, a record of one size as the key, and a record of several fields as the key with a value that can't be copied. They assume the claims of Stet's own collections.
 
-These are only tested:
-- That a refused batch gives back the values of its adds.
-- How long a change or a preview takes, including how many of the entries that want a freed key are tried. For each of several shapes, some of them drawn at random, test/scale.stet compares the time for one large map with that for many small ones.
-- That the order in which keys were named at most doubles the time (test/naming_order.stet), and how much memory a batch or a preview takes (test/batch_memory.stet).
-- That a program which adds the package can be released, and that the example above prints what it shows (test/users_release.sh). slow/key_types.sh tries 21 types of key, in programs that have claims of their own and rename a key.
+## What's only tested
+- A refused batch gives back the values of its adds, and a refusal prints which step was at fault.
+- The time for a change or a preview isn't in proportion to the size of the map, apart from the shapes under "Limits". That covers how many of the entries that want a freed key are tried, and that a whole batch or rename is one chain. test/scale.stet times many shapes, some of them drawn at random.
+- The order in which keys were named at most doubles the time (test/naming_order.stet).
+- A batch's or a preview's memory doesn't grow with its steps times keys that those steps don't give (test/batch_memory.stet).
+- A program that adds the package can be released, and the example above prints what it shows (test/users_release.sh). slow/key_types.sh tries 21 types of key, in programs that have claims of their own and rename a key.
 
 The tests also compare the map, after every change and preview, with a model that works everything out from scratch. They do that for Ints, texts, tuples and a user's own types.
+
+## Working on the package
+NOTES.md has the rules that must always hold. After you edit the code, run `stet prove --thorough` and then `stet test --thorough --scripts`. If you've changed a proof, run slow/key_types.sh too.
+
+| To see | Start with |
+|-|-|
+| The public calls, and what they claim | multikey.stet, batch.stet, preview.stet and rename.stet |
+| How a call is carried out and reported | revision.stet and arbiter_revisions.stet |
+| The chain that decides who holds what | arbiter.stet |
+| The guesses that affect only speed | arbiter_guesses.stet |
+| Worked examples, and the comparison with the model | tests/ |
+| The scripts that check time, memory and releases | test/ |
